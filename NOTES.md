@@ -1,0 +1,15 @@
+# Notes
+
+## Open questions about the spec
+- **Does the tool hand over the low bits of good bytes too?** A good byte has low stretches of its own, such as its start bit, which are longer than a glitch and shorter than a frame. The spec has three verdicts and gives every stretch one, so these come back as framing errors. A tool that counts framing errors has to leave out the stretches that its receiver decoded.
+- **Is a stretch of n samples n sample periods long?** The line may really have been low for up to one period more or less. The spec measures lengths in samples, so they're taken as exact, with no margin.
+
+## Rules that must always hold
+1. A stretch is a break exactly when it covers a whole frame: the start bit, the data bits, any parity bit and the stop bits. One sample short is never a break.
+2. A stretch no longer than the port's glitch limit is always a glitch, and a longer one never is.
+3. The frame time is the true duration rounded up to whole samples: never shorter, and less than one sample longer.
+4. A port whose glitch limit isn't below its frame time is refused.
+5. Every stretch gets exactly one verdict, in the order given.
+6. The verdicts and the frame time come from the settings of the port that was asked for, and looking those up can't change them.
+
+## Other rules
