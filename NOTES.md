@@ -13,3 +13,7 @@
 6. The verdicts and the frame time come from the settings of the port that was asked for, and looking those up can't change them.
 
 ## Other rules
+- Each stretch is judged alone, by its length. Stretches that touch, overlap or are out of order aren't joined, sorted or refused.
+- A stretch of length 0 is a glitch.
+- A port is refused if its frame time is more samples than an Int can hold.
+- A port with bad settings is refused even when there are no stretches.

@@ -27,6 +27,57 @@ pub data Settings {
   glitch_limit: Samples,  // The longest stretch that's still a glitch.
 }
 
+// A stretch in which the line sat low. Only its length decides its verdict.
+pub data Stretch { start: Samples, length: Samples }
+
+pub type Verdict = glitch | framing_error | break
+
+pub data Report {
+  frame_time: Samples,      // The shortest stretch that's a break.
+  verdicts: List<Verdict>,  // One for each stretch, in the order that they were given.
+}
+
+pub data Refused { port: Int, reason: Reason }
+
+pub type Reason = frame_time_too_long | glitch_limit_too_high(Thresholds)
+
+pub data Thresholds { glitch_limit: Samples, frame_time: Samples }
+
+Refused is Shown {
+  fn text(self) -> Text {
+    match @reason {
+      :frame_time_too_long => "port {@port} has a frame time of more samples than an Int can hold"
+      :glitch_limit_too_high(Thresholds { glitch_limit, frame_time }) => "port {@port} has a glitch limit of {glitch_limit}, which isn't below its frame time of {frame_time}"
+    }
+  }
+}
+
+fn classify_with(port: Int, stretches: [Stretch], settings: Settings) -> Report fails Refused {
+  claim succeeds == is_usable(settings)
+  claim if succeeds { is_right(result, stretches, settings) }
+
+  glitch_limit = settings.glitch_limit
+  frame_time = settings.frame_time() else fail Refused { port, reason: :frame_time_too_long }
+  thresholds = Thresholds { glitch_limit, frame_time }
+  if glitch_limit >= frame_time {
+    fail Refused { port, reason: :glitch_limit_too_high(thresholds) }
+  }
+
+  Report { frame_time, verdicts: stretches.map(stretch => thresholds.verdict(stretch.length)) }
+}
+
+fn Thresholds.verdict(self, length: Samples) -> Verdict {
+  proved require @glitch_limit < @frame_time
+
+  if length <= @glitch_limit {
+    :glitch
+  } else if length < @frame_time {
+    :framing_error
+  } else {
+    :break
+  }
+}
+
 // Returns the length of a frame in half bits, so that one and a half stop bits are exact.
 fn FrameShape.half_bits(self) -> i128 {
   start = 2
@@ -70,4 +121,19 @@ pub spec fn covers_frame(settings: Settings, length: Int) -> Bool {
 
   frame_tenths = 10 * (1 + frame.data_bits + parity_bits) + stop_tenths
   10 * length * settings.baud_rate >= frame_tenths * settings.sample_rate
+}
+
+// Whether a frame is longer than any glitch, and some stretch is long enough to cover it.
+pub spec fn is_usable(settings: Settings) -> Bool {
+  not covers_frame(settings, settings.glitch_limit) and covers_frame(settings, Int.max_value())
+}
+
+pub spec fn is_right(report: Report, stretches: [Stretch], settings: Settings) -> Bool {
+  covers_frame(settings, report.frame_time)
+    and not covers_frame(settings, report.frame_time - 1)
+    and report.verdicts.size == stretches.size
+    and every i, stretch in stretches {
+      (report.verdicts[i] is :break) == covers_frame(settings, stretch.length)
+        and (report.verdicts[i] is :glitch) == (stretch.length <= settings.glitch_limit)
+    }
 }

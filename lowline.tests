@@ -42,3 +42,71 @@ test "there's no frame time if an Int can't hold it" {
   expect settings_of(most, 9).frame_time() is none
   expect settings_of(most, most, longest).frame_time() is none
 }
+
+// Its frame time is 87 samples.
+const console = Settings { ..settings_of(1_000_000, 115_200), glitch_limit: 3 }
+
+fn stretches_of(lengths: [Samples]) -> List<Stretch> {
+  lengths.map(length => Stretch { start: 0, length })
+}
+
+fn verdicts_of(lengths: [Samples], settings: Settings) -> List<Verdict> {
+  classify_with(1, stretches_of(lengths), settings).verdicts
+}
+
+test "a break takes a whole frame time, and one sample less is a framing error" {
+  expect verdicts_of([86, 87, 88], console) == [:framing_error, :break, :break]
+  expect verdicts_of([Int.max_value()], console) == [:break]
+}
+
+test "a zero byte with a good stop bit isn't a break" {
+  expect verdicts_of([79], console) == [:framing_error]  // Nine bits are 78.125 samples.
+}
+
+test "a stretch up to the glitch limit is a glitch" {
+  expect verdicts_of([0, 1, 3, 4], console) == [:glitch, :glitch, :glitch, :framing_error]
+}
+
+test "a glitch limit just below the frame time leaves no framing errors" {
+  expect verdicts_of([86, 87], Settings { ..console, glitch_limit: 86 }) == [:glitch, :break]
+}
+
+test "stretches are judged one by one, even if they touch, overlap or are out of order" {
+  stretches = [
+    Stretch { start: Int.max_value(), length: 90 },
+    Stretch { start: 0, length: 50 },
+    Stretch { start: 50, length: 50 },
+    Stretch { start: 60, length: 2 },
+  ]
+
+  expect classify_with(1, stretches, console).verdicts
+    == [:break, :framing_error, :framing_error, :glitch]
+}
+
+test "with no stretches, the report still has the frame time" {
+  expect classify_with(1, [], console) == Report { frame_time: 87, verdicts: [] }
+}
+
+test "a port whose glitch limit isn't below its frame time is refused" {
+  glitch_limit = each(87, 88, Int.max_value())
+  expect classify_with(4, [], Settings { ..console, glitch_limit }) fails Refused {
+    port: 4,
+    reason: :glitch_limit_too_high(Thresholds { glitch_limit, frame_time: 87 }),
+  }
+}
+
+test "a port whose frame time an Int can't hold is refused" {
+  expect classify_with(4, [], settings_of(Int.max_value(), 9)) fails Refused {
+    port: 4,
+    reason: :frame_time_too_long,
+  }
+}
+
+fn message_of(reason: Reason) -> Text { "{Refused { port: 4, reason }}" }
+
+test "a refusal names the port and says what's wrong" {
+  expect message_of(:glitch_limit_too_high(Thresholds { glitch_limit: 90, frame_time: 87 }))
+    == "port 4 has a glitch limit of 90, which isn't below its frame time of 87"
+  expect message_of(:frame_time_too_long)
+    == "port 4 has a frame time of more samples than an Int can hold"
+}
