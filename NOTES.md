@@ -17,3 +17,4 @@
 - A stretch of length 0 is a glitch.
 - A port is refused if its frame time is more samples than an Int can hold.
 - A port with bad settings is refused even when there are no stretches.
+- A port that the lookup doesn't know is refused, and a failure of the lookup reaches the caller as it is.

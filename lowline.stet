@@ -39,17 +39,45 @@ pub data Report {
 
 pub data Refused { port: Int, reason: Reason }
 
-pub type Reason = frame_time_too_long | glitch_limit_too_high(Thresholds)
+pub type Reason = unknown_port | frame_time_too_long | glitch_limit_too_high(Thresholds)
 
 pub data Thresholds { glitch_limit: Samples, frame_time: Samples }
 
 Refused is Shown {
   fn text(self) -> Text {
-    match @reason {
-      :frame_time_too_long => "port {@port} has a frame time of more samples than an Int can hold"
-      :glitch_limit_too_high(Thresholds { glitch_limit, frame_time }) => "port {@port} has a glitch limit of {glitch_limit}, which isn't below its frame time of {frame_time}"
+    problem = match @reason {
+      :unknown_port => "no settings"
+      :frame_time_too_long => "a frame time of more samples than an Int can hold"
+      :glitch_limit_too_high(Thresholds { glitch_limit, frame_time }) => {
+        "a glitch limit of {glitch_limit}, which isn't below its frame time of {frame_time}"
+      }
     }
+
+    "port {@port} has {problem}"
   }
+}
+
+// Asks the lookup for the port's settings, once, and judges every stretch by them. The lookup
+// returns none for a port that it doesn't know. If it fails, its failure is passed on.
+pub fn classify<E>(
+  port: Int,
+  stretches: [Stretch],
+  lookup: readonly fn(Int) -> Settings? fails E,
+) -> Report fails Refused | E {
+  claim ask.calls.size == 1
+  claim before ask(asked, _) { asked == port }
+  claim succeeds == any ask(_, _) returned some(settings) { is_usable(settings) }
+  claim if succeeds {
+    any ask(_, _) returned some(settings) { is_right(result, stretches, settings) }
+  }
+
+  settings = ask(port, lookup) else fail Refused { port, reason: :unknown_port }
+  classify_with(port, stretches, settings)
+}
+
+// A claim can't name the calls of a function parameter, so the lookup is only called through this.
+fn ask<E>(port: Int, lookup: readonly fn(Int) -> Settings? fails E) -> Settings? fails E {
+  lookup(port)
 }
 
 fn classify_with(port: Int, stretches: [Stretch], settings: Settings) -> Report fails Refused {
@@ -128,6 +156,7 @@ pub spec fn is_usable(settings: Settings) -> Bool {
   not covers_frame(settings, settings.glitch_limit) and covers_frame(settings, Int.max_value())
 }
 
+// Whether the report has the least frame time that covers a frame, and each stretch's due verdict.
 pub spec fn is_right(report: Report, stretches: [Stretch], settings: Settings) -> Bool {
   covers_frame(settings, report.frame_time)
     and not covers_frame(settings, report.frame_time - 1)

@@ -110,3 +110,48 @@ test "a refusal names the port and says what's wrong" {
   expect message_of(:frame_time_too_long)
     == "port 4 has a frame time of more samples than an Int can hold"
 }
+
+fn rack(port: Int) -> Settings? {
+  match port {
+    1 => console
+    2 => Settings { ..settings_of(1_000_000, 9600), glitch_limit: 100 }
+    3 => Settings { ..console, glitch_limit: 87 }
+    else => none
+  }
+}
+
+test "each port is judged by its own settings" {
+  stretches = stretches_of([100, 1042])
+  expect classify(1, stretches, rack) == Report { frame_time: 87, verdicts: [:break, :break] }
+  expect classify(2, stretches, rack) == Report { frame_time: 1042, verdicts: [:glitch, :break] }
+  expect classify(3, stretches, rack) fails Refused { port: 3, reason: :glitch_limit_too_high(_) }
+}
+
+test "a port that the lookup doesn't know is refused" {
+  expect classify(4, [], rack) fails Refused { port: 4, reason: :unknown_port }
+  expect message_of(:unknown_port) == "port 4 has no settings"
+}
+
+data Unreadable { port: Int }
+
+fn broken_lookup(port: Int) -> Settings? { fail Unreadable { port } }
+
+test "the lookup's own failure reaches the caller" {
+  expect classify(4, [], broken_lookup) fails Unreadable { port: 4 }
+}
+
+port Inventory {
+  settings(port: Int) readonly -> Settings?
+}
+
+type FakeInventory {}
+
+FakeInventory is Inventory {
+  fn settings(self, port: Int) -> Settings? { rack(port) }
+}
+
+test "the lookup is asked once, however many stretches there are"
+    with Inventory = FakeInventory {} {
+  _ = classify(1, stretches_of(List.filled(each(0, 1, 5), 9)), port => Inventory.settings(port))
+  expect Inventory.settings.calls.map(call => call.args.port) == [1]
+}
