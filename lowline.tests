@@ -155,3 +155,8 @@ test "the lookup is asked once, however many stretches there are"
   _ = classify(1, stretches_of(List.filled(each(0, 1, 5), 9)), port => Inventory.settings(port))
   expect Inventory.settings.calls.map(call => call.args.port) == [1]
 }
+
+// NOTES.md has the open question about this.
+test "at one sample a bit, a zero byte that touches ten samples is taken for a break" {
+  expect verdicts_of([9, 10], settings_of(9600, 9600)) == [:framing_error, :break]
+}

@@ -1,0 +1,29 @@
+// The harms that must never happen, stated from the engineer's side and without the package's own
+// definition of a frame. This file is only here for its proofs, so users can't import it.
+import ./lowline { Settings, Stretch, classify }
+
+// Ordinary traffic never raises a false break. The longest that a good byte holds the line low is
+// from its start bit to its stop bit. A recording can stretch that by up to one sample, so this
+// needs more than one sample for each bit.
+pub proof fn good_byte_is_never_a_break(settings: Settings, stretch: Stretch) {
+  spec low_bits = 1
+    + settings.frame.data_bits
+    + if settings.frame.parity is :no_parity { 0 } else { 1 }
+
+  require settings.sample_rate > settings.baud_rate
+  require (stretch.length - 1) * settings.baud_rate <= low_bits * settings.sample_rate
+
+  claim if classify(0, [stretch], _ => settings) returns report { report.verdicts[0] is not :break }
+}
+
+// Holding the line low for longer never loses a break, wherever it comes in whichever recording.
+pub proof fn longer_break_is_never_lost(settings: Settings, first: [Stretch], second: [Stretch]) {
+  claim if classify(0, first, _ => settings) returns a
+      and classify(0, second, _ => settings) returns b {
+    every i, short in first {
+      every j, long in second {
+        if a.verdicts[i] is :break and long.length >= short.length { b.verdicts[j] is :break }
+      }
+    }
+  }
+}
