@@ -160,3 +160,51 @@ test "the lookup is asked once, however many stretches there are"
 test "at one sample a bit, a zero byte that touches ten samples is taken for a break" {
   expect verdicts_of([9, 10], settings_of(9600, 9600)) == [:framing_error, :break]
 }
+
+type Small = Int where 1 <= it <= 40
+
+// Counts out the frame one sample at a time, in ticks that divide both a sample and half a bit.
+fn counted_frame_time(settings: Settings) -> Int {
+  bit = 2 * settings.sample_rate
+  var ticks_left = bit + settings.frame.data_bits * bit, samples = 0
+  if settings.frame.parity != :no_parity { ticks_left += bit }
+  ticks_left += match settings.frame.stop_bits {
+    :one => bit
+    :one_and_a_half => bit + bit / 2
+    :two => bit + bit
+  }
+
+  while ticks_left > 0 {
+    ticks_left -= 2 * settings.baud_rate
+    samples += 1
+  }
+
+  samples
+}
+
+test "every length agrees with a frame that's counted out" (
+  sample_rate: Small,
+  baud_rate: Small,
+  data_bits: Small,
+  parity: Parity,
+  stop_bits: StopBits,
+  glitch_limit: Small,
+) {
+  frame = FrameShape { data_bits, parity, stop_bits }
+  settings = Settings { sample_rate, baud_rate, frame, glitch_limit }
+  frame_time = counted_frame_time(settings)
+  stretches = stretches_of(List.filled_by(frame_time + 2, length => length))
+  if glitch_limit >= frame_time {
+    expect classify(1, stretches, _ => settings) fails Refused {
+      port: 1,
+      reason: :glitch_limit_too_high(Thresholds { glitch_limit, frame_time }),
+    }
+
+    return
+  }
+
+  verdicts = List.filled(glitch_limit + 1, Verdict.glitch)
+    + List.filled(frame_time - glitch_limit - 1, Verdict.framing_error)
+    + List.filled(2, Verdict.break)
+  expect classify(1, stretches, _ => settings) == Report { frame_time, verdicts }
+}
