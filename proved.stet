@@ -1,6 +1,6 @@
-// The harms that must never happen, stated from the engineer's side and without the package's own
-// definition of a frame. This file is only here for its proofs, so users can't import it.
-import ./lowline { Settings, Stretch, classify }
+// The harms that must never happen, stated from the engineer's side. This file is only here for its
+// proofs, so users can't import it.
+import ./lowline { Settings, Stretch, classify, is_right, is_usable }
 
 // Ordinary traffic never raises a false break. The longest that a good byte holds the line low is
 // from its start bit to its stop bit. A recording can stretch that by up to one sample, so this
@@ -25,5 +25,24 @@ pub proof fn longer_break_is_never_lost(settings: Settings, first: [Stretch], se
         if a.verdicts[i] is :break and long.length >= short.length { b.verdicts[j] is :break }
       }
     }
+  }
+}
+
+// A port is never judged, or refused, by another port's settings. The claims on classify can't see
+// what the lookup itself is asked, so this one gives it a lookup whose answer depends on that.
+pub proof fn other_ports_never_matter(
+  port: Int,
+  stretches: [Stretch],
+  own: Settings,
+  others: Settings?,
+) {
+  claim if classify(port, stretches, asked => if asked == port {
+    own
+  } else {
+    others
+  }) returns report {
+    is_usable(own) and is_right(report, stretches, own)
+  } else {
+    not is_usable(own)
   }
 }
