@@ -4,6 +4,15 @@ fn settings_of(sample_rate: Rate, baud_rate: Rate, frame: FrameShape = eight_n_o
   Settings { sample_rate, baud_rate, frame, glitch_limit: 0 }
 }
 
+test "rates and data bits start at 1, and samples at 0" {
+  expect Rate.of(each(Int.min_value(), -1, 0)) is none
+  expect Rate.of(each(1, Int.max_value())) is not none
+  expect DataBits.of(each(Int.min_value(), -1, 0)) is none
+  expect DataBits.of(each(1, Int.max_value())) is not none
+  expect Samples.of(each(Int.min_value(), -1)) is none
+  expect Samples.of(each(0, Int.max_value())) is not none
+}
+
 // At 16 samples a bit, nothing is rounded.
 fn time_at_16x(data_bits: DataBits, parity: Parity, stop_bits: StopBits) -> Samples? {
   settings_of(153_600, 9600, FrameShape { data_bits, parity, stop_bits }).frame_time()
