@@ -43,7 +43,7 @@ demo/main.stet is a longer example, which logs breaks, counts framing errors and
 
 The package sees only lengths, so mind two things:
 - A good byte's low bits come back as framing errors. Leave out the stretches that your receiver decoded.
-- Sample faster than the baud rate. At one sample a bit or fewer, a good zero byte can look like a break.
+- Take at least three samples a bit. With fewer, a good zero byte from a slow sender can look like a break. At 11,000 samples a second and 10,000 baud, 8N1, one that's sent 2% slow can touch 11 samples, which is the frame time. At one sample a bit or fewer, so can one that's sent on time.
 
 ## What's proved
 For all settings and stretches:
@@ -51,7 +51,10 @@ For all settings and stretches:
 - The frame time is the least whole number of samples that isn't shorter than the true duration.
 - The answer comes from the settings that the lookup returned for the port that you named.
 - A call succeeds exactly when the lookup returns settings whose glitch limit is below their frame time, and that time fits in an Int.
-- With more than one sample a bit, a good byte is never a break. If a stretch is a break, so is any longer one with the same settings.
+- If a stretch is a break, so is any longer one with the same settings.
+- A good byte is never a break in these two cases. Both proofs assume that the line is high for the stop bits, and that the recording adds at most one sample to a stretch.
+  - The sender is at the baud rate or faster, and there's more than one sample a bit.
+  - The sender is at most 5% slow, there are at least three samples a bit, and a frame has at most 9 data bits.
 - The package's own code never overflows, panics or loops forever.
 
 The claims about `classify` are checked for a lookup that can't fail and for one that fails with an Int. Which reason a refusal gives, its message, and passing on the lookup's failure are only tested. The ranges above are checked at run time, where your code builds the value.

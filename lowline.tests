@@ -217,3 +217,97 @@ test "every length agrees with a frame that's counted out" (
     + List.filled(2, Verdict.break)
   expect classify(1, stretches, _ => settings) == Report { frame_time, verdicts }
 }
+
+// The proofs about good bytes assume how long a recorded stretch can be. The tests below don't, but
+// put a byte on a line and sample it.
+
+// Returns the line's level for each bit of a frame up to its first stop bit, with true for high.
+fn levels_of(byte: Int, frame: FrameShape) -> List<Bool> {
+  data = List.filled_by(frame.data_bits, bit => ((byte >> bit) & 1) == 1)
+  has_odd_ones = data.count(is_high => is_high) % 2 == 1
+  parity: List<Bool> = match frame.parity {
+    :no_parity => []
+    :even => [has_odd_ones]
+    :odd => [not has_odd_ones]
+    :mark => [true]
+    :space => [false]
+  }
+
+  [false] + data + parity + [true]
+}
+
+// How long after the start bit's edge the first sample is taken, in tenths of a sample.
+type Phase = Int where 0 <= it <= 9
+
+// Returns the low stretches of a byte whose sender runs at this percentage of the baud rate.
+fn recording_of(byte: Int, settings: Settings, percent: Int, phase: Phase) -> List<Stretch> {
+  levels = levels_of(byte, settings.frame)
+  var stretches = List<Stretch>(), sample = 0, length = 0
+  loop {
+    bit = (10 * sample + phase) * percent * settings.baud_rate / (1000 * settings.sample_rate)
+    is_high = levels.get(bit) else true  // The line stays high after the frame.
+    if is_high and length > 0 { stretches.push(Stretch { start: sample - length, length }) }
+    if bit >= levels.size { return stretches }
+    length = if is_high { 0 } else { length + 1 }
+    sample += 1
+  }
+}
+
+fn is_taken_for_a_break(byte: Int, settings: Settings, percent: Int, phase: Phase) -> Bool {
+  classify(1, recording_of(byte, settings, percent, phase), _ => settings).verdicts.has(:break)
+}
+
+test "a byte is recorded as its runs of low bits" {
+  expect recording_of(0b0001_1110, settings_of(30_000, 10_000), 100, 0)
+    == [Stretch { start: 0, length: 6 }, Stretch { start: 18, length: 9 }]
+}
+
+// NOTES.md has the open question about this.
+test "at 1.1 samples a bit, a zero byte that's sent 2% slow is taken for a break" {
+  settings = settings_of(11_000, 10_000)
+  expect recording_of(0, settings, 98, 0) == [Stretch { start: 0, length: 11 }]
+  expect is_taken_for_a_break(0, settings, 98, 0)
+  expect not is_taken_for_a_break(0, settings, 100, each(0..=9))
+}
+
+test "two samples a bit are too few for a sender that's 5% slow" {
+  frame = FrameShape { data_bits: 8, parity: :even, stop_bits: :one }
+  expect is_taken_for_a_break(0, settings_of(20_000, 10_000, frame), 95, 0)
+}
+
+type UsualDataBits = Int where 1 <= it <= 9
+
+// A zero byte holds the line low for longest, so these two try it beside each generated byte.
+test "with more than one sample a bit, no byte that's sent on time or fast is a break" (
+  byte: u16,
+  data_bits: UsualDataBits,
+  parity: Parity,
+  stop_bits: StopBits,
+  baud_rate: Small,
+  extra_rate: Small,
+  phase: Phase,
+) {
+  frame = FrameShape { data_bits, parity, stop_bits }
+  settings = settings_of(baud_rate + extra_rate, baud_rate, frame)
+  for percent in 100..=105 {
+    expect not is_taken_for_a_break(0, settings, percent, phase)
+    expect not is_taken_for_a_break(byte, settings, percent, phase)
+  }
+}
+
+test "with three samples a bit, no byte that's sent up to 5% slow is a break" (
+  byte: u16,
+  data_bits: UsualDataBits,
+  parity: Parity,
+  stop_bits: StopBits,
+  baud_rate: Small,
+  extra_rate: Small,
+  phase: Phase,
+) {
+  frame = FrameShape { data_bits, parity, stop_bits }
+  settings = settings_of(3 * baud_rate + extra_rate - 1, baud_rate, frame)
+  for percent in 95..=100 {
+    expect not is_taken_for_a_break(0, settings, percent, phase)
+    expect not is_taken_for_a_break(byte, settings, percent, phase)
+  }
+}
