@@ -51,10 +51,11 @@ For all settings and stretches:
 - The frame time is the least whole number of samples that isn't shorter than the true duration.
 - The answer comes from the settings that the lookup returned for the port that you named.
 - A call succeeds exactly when the lookup returns settings whose glitch limit is below their frame time, and that time fits in an Int.
+- A refusal names the port that you asked for, and its reason and numbers are true of that port's settings. A failure of the lookup reaches you as it is.
 - If a stretch is a break, so is any longer one with the same settings.
 - A good byte is never a break in these two cases. Both proofs assume that the line is high for the stop bits, and that the recording adds at most one sample to a stretch.
   - The sender is at the baud rate or faster, and there's more than one sample a bit.
   - The sender is at most 5% slow, there are at least three samples a bit, and a frame has at most 9 data bits.
 - The package's own code never overflows, panics or loops forever.
 
-The claims about `classify` are checked for a lookup that can't fail and for one that fails with an Int. Which reason a refusal gives, its message, and passing on the lookup's failure are only tested. The ranges above are checked at run time, where your code builds the value.
+The claims about `classify` are checked for a lookup that can't fail and for one that fails with an Int. A refusal's message is only tested. The ranges above are checked at run time, where your code builds the value.

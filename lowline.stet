@@ -83,6 +83,9 @@ fn ask<E>(port: Int, lookup: readonly fn(Int) -> Settings? fails E) -> Settings?
 fn classify_with(port: Int, stretches: [Stretch], settings: Settings) -> Report fails Refused {
   claim succeeds == is_usable(settings)
   claim if succeeds { is_right(result, stretches, settings) }
+  claim if fails Refused(refusal) {
+    refusal.port == port and is_true_of(refusal.reason, settings)
+  }
 
   glitch_limit = settings.glitch_limit
   frame_time = settings.frame_time() else fail Refused { port, reason: :frame_time_too_long }
@@ -165,4 +168,18 @@ pub spec fn is_right(report: Report, stretches: [Stretch], settings: Settings) -
       (report.verdicts[i] is :break) == covers_frame(settings, stretch.length)
         and (report.verdicts[i] is :glitch) == (stretch.length <= settings.glitch_limit)
     }
+}
+
+// Whether the reason is what's wrong with these settings, and any numbers in it are theirs.
+pub spec fn is_true_of(reason: Reason, settings: Settings) -> Bool {
+  match reason {
+    :unknown_port => false
+    :frame_time_too_long => not covers_frame(settings, Int.max_value())
+    :glitch_limit_too_high(Thresholds { glitch_limit, frame_time }) => {
+      glitch_limit == settings.glitch_limit
+        and glitch_limit >= frame_time
+        and covers_frame(settings, frame_time)
+        and not covers_frame(settings, frame_time - 1)
+    }
+  }
 }

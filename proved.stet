@@ -1,7 +1,8 @@
 // What the package promises, and the harms that must never happen, stated from the engineer's side.
 // This file is only here for its proofs, so users can't import it.
 import ./lowline {
-  DataBits, FrameShape, Rate, Samples, Settings, Stretch, classify, is_right, is_usable,
+  DataBits, FrameShape, Rate, Refused, Samples, Settings, Stretch, classify, is_right, is_true_of,
+  is_usable,
 }
 
 // The longest that a good byte holds the line low is from its start bit to its stop bit.
@@ -61,6 +62,45 @@ pub proof fn other_ports_never_matter(
   } else {
     not is_usable(own)
   }
+}
+
+// A refusal never sends the engineer to the wrong port, or after a fault that isn't there.
+pub proof fn refusal_names_the_fault(port: Int, stretches: [Stretch], found: Settings?) {
+  claim if classify(port, stretches, _ => found) fails Refused(refusal) {
+    refusal.port == port
+      and if found is some(settings) {
+        is_true_of(refusal.reason, settings)
+      } else {
+        refusal.reason is :unknown_port
+      }
+  } else {
+    found is some(settings) and is_usable(settings)
+  }
+}
+
+data LookupFailed { code: Int }
+
+fn answer_of(found: Settings?, error_code: Int?) -> Settings? {
+  if error_code is some(code) { fail LookupFailed { code } }
+  found
+}
+
+// The caller gets the lookup's failure exactly when there is one, so a lookup that's broken is
+// never taken for a port with no settings. A claim can't match a failure that's passed on, so this
+// function makes the call and catches it.
+pub fn lookup_failure_is_passed_on(
+  port: Int,
+  stretches: [Stretch],
+  found: Settings?,
+  error_code: Int?,
+) -> Int? {
+  claim result == error_code
+
+  _ = classify(port, stretches, _ => answer_of(found, error_code)) catch failure {
+    if failure is LookupFailed { code } { return code }
+  }
+
+  none
 }
 
 // The ranges that README.md promises. The numbers are written out here, since every other claim
