@@ -5,6 +5,8 @@ import ./lowline {
   is_usable,
 }
 
+must be proved
+
 // The longest that a good byte holds the line low is from its start bit to its stop bit.
 pub spec fn most_low_bits(frame: FrameShape) -> Int {
   1 + frame.data_bits + if frame.parity is :no_parity { 0 } else { 1 }
