@@ -2,7 +2,7 @@
 
 ## Open questions about the spec
 - **Does the tool hand over the low bits of good bytes too?** A good byte has low stretches of its own, such as its start bit, which are longer than a glitch and shorter than a frame. The spec has three verdicts and gives every stretch one, so these come back as framing errors. A tool that counts framing errors has to leave out the stretches that its receiver decoded.
-- **Should a port with fewer than three samples a bit be refused?** There a good zero byte can be recorded as a whole frame time, and so come back as a break. At one sample a bit, nine low bits can touch ten samples. At 1.1 it takes a sender that's 2% slow, and at two, with a parity bit, one that's 5% slow. The spec gives no least sample rate and no tolerance for the sender's clock, so such a port is accepted, and README.md warns of it.
+- **Should a port with fewer than three samples a bit be refused?** There a good zero byte can be recorded as a whole frame time, and so come back as a break. At one sample a bit, nine low bits can touch ten samples. At 1.1 it takes a sender that's 2% slow, and at two, with a parity bit, one that's 5% slow. At 1.01, two bytes that are sent 2% fast can be recorded as one stretch. The spec gives no least sample rate and no tolerance for the sender's clock, so such a port is accepted, and README.md warns of it.
 - **Is a stretch of n samples n sample periods long?** The line may really have been low for up to one period more or less. The spec measures lengths in samples, so they're taken as exact, with no margin.
 
 ## Rules that must always hold

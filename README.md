@@ -43,7 +43,7 @@ demo/main.stet is a longer example, which logs breaks, counts framing errors and
 
 The package sees only lengths, so mind two things:
 - A good byte's low bits come back as framing errors. Leave out the stretches that your receiver decoded.
-- Take at least three samples a bit. With fewer, a good zero byte from a slow sender can look like a break. At 11,000 samples a second and 10,000 baud, 8N1, one that's sent 2% slow can touch 11 samples, which is the frame time. At one sample a bit or fewer, so can one that's sent on time.
+- Take at least three samples a bit. With fewer, a good zero byte from a slow sender can look like a break. At 11,000 samples a second and 10,000 baud, 8N1, one that's sent 2% slow can touch 11 samples, which is the frame time. At one sample a bit or fewer, so can one that's sent on time. Near that rate, a fast sender's stop bit can also fall between two samples, and join two bytes into one stretch.
 
 ## What's proved
 For all settings and stretches:
@@ -53,8 +53,8 @@ For all settings and stretches:
 - A call succeeds exactly when the lookup returns settings whose glitch limit is below their frame time, and that time fits in an Int.
 - A refusal names the port that you asked for, and its reason and numbers are true of that port's settings. A failure of the lookup reaches you as it is.
 - If a stretch is a break, so is any longer one with the same settings.
-- A good byte is never a break in these two cases. Both proofs assume that the line is high for the stop bits, and that the recording adds at most one sample to a stretch.
-  - The sender is at the baud rate or faster, and there's more than one sample a bit.
+- A good byte is never a break in these two cases. Both proofs assume that the recording catches each stop bit, so that a stretch comes from one byte, and that it adds at most one sample to a stretch.
+  - The sender is no slower than the baud rate, and there's more than one sample for each bit that it sends.
   - The sender is at most 5% slow, there are at least three samples a bit, and a frame has at most 9 data bits.
 - The package's own code never overflows, panics or loops forever.
 

@@ -219,7 +219,7 @@ test "every length agrees with a frame that's counted out" (
 }
 
 // The proofs about good bytes assume how long a recorded stretch can be. The tests below don't, but
-// put a byte on a line and sample it.
+// put bytes on a line and sample it.
 
 // Returns the line's level for each bit of a frame up to its first stop bit, with true for high.
 fn levels_of(byte: Int, frame: FrameShape) -> List<Bool> {
@@ -236,16 +236,17 @@ fn levels_of(byte: Int, frame: FrameShape) -> List<Bool> {
   [false] + data + parity + [true]
 }
 
-// How long after the start bit's edge the first sample is taken, in tenths of a sample.
-type Phase = Int where 0 <= it <= 9
+// How long after the first start bit's edge the first sample is taken, in hundredths of a sample.
+type Phase = Int where 0 <= it <= 99
 
-// Returns the low stretches of a byte whose sender runs at this percentage of the baud rate.
-fn recording_of(byte: Int, settings: Settings, percent: Int, phase: Phase) -> List<Stretch> {
-  levels = levels_of(byte, settings.frame)
+// Returns the low stretches of bytes whose sender runs at this percentage of the baud rate. They're
+// sent as close together as any frame allows, with one stop bit between them.
+fn recording_of(bytes: [Int], settings: Settings, percent: Int, phase: Phase) -> List<Stretch> {
+  levels = bytes.flat_map(byte => levels_of(byte, settings.frame))
   var stretches = List<Stretch>(), sample = 0, length = 0
   loop {
-    bit = (10 * sample + phase) * percent * settings.baud_rate / (1000 * settings.sample_rate)
-    is_high = levels.get(bit) else true  // The line stays high after the frame.
+    bit = (100 * sample + phase) * percent * settings.baud_rate / (10_000 * settings.sample_rate)
+    is_high = levels.get(bit) else true  // The line stays high after the last frame.
     if is_high and length > 0 { stretches.push(Stretch { start: sample - length, length }) }
     if bit >= levels.size { return stretches }
     length = if is_high { 0 } else { length + 1 }
@@ -253,32 +254,39 @@ fn recording_of(byte: Int, settings: Settings, percent: Int, phase: Phase) -> Li
   }
 }
 
-fn is_taken_for_a_break(byte: Int, settings: Settings, percent: Int, phase: Phase) -> Bool {
-  classify(1, recording_of(byte, settings, percent, phase), _ => settings).verdicts.has(:break)
+fn is_taken_for_a_break(bytes: [Int], settings: Settings, percent: Int, phase: Phase) -> Bool {
+  classify(1, recording_of(bytes, settings, percent, phase), _ => settings).verdicts.has(:break)
 }
 
 test "a byte is recorded as its runs of low bits" {
-  expect recording_of(0b0001_1110, settings_of(30_000, 10_000), 100, 0)
+  expect recording_of([0b0001_1110], settings_of(30_000, 10_000), 100, 0)
     == [Stretch { start: 0, length: 6 }, Stretch { start: 18, length: 9 }]
 }
 
 // NOTES.md has the open question about this.
 test "at 1.1 samples a bit, a zero byte that's sent 2% slow is taken for a break" {
   settings = settings_of(11_000, 10_000)
-  expect recording_of(0, settings, 98, 0) == [Stretch { start: 0, length: 11 }]
-  expect is_taken_for_a_break(0, settings, 98, 0)
-  expect not is_taken_for_a_break(0, settings, 100, each(0..=9))
+  expect recording_of([0], settings, 98, 0) == [Stretch { start: 0, length: 11 }]
+  expect is_taken_for_a_break([0], settings, 98, 0)
+  expect not is_taken_for_a_break([0], settings, 100, each(0..=99))
 }
 
 test "two samples a bit are too few for a sender that's 5% slow" {
   frame = FrameShape { data_bits: 8, parity: :even, stop_bits: :one }
-  expect is_taken_for_a_break(0, settings_of(20_000, 10_000, frame), 95, 0)
+  expect is_taken_for_a_break([0], settings_of(20_000, 10_000, frame), 95, 0)
+}
+
+test "at 1.01 samples a bit, two zero bytes that are sent 2% fast can run together as a break" {
+  settings = settings_of(10_100, 10_000)
+  expect recording_of([0, 0], settings, 102, 91) == [Stretch { start: 0, length: 18 }]
+  expect is_taken_for_a_break([0, 0], settings, 102, 91)
+  expect not is_taken_for_a_break([0, 0], settings, 100, each(0..=99))
 }
 
 type UsualDataBits = Int where 1 <= it <= 9
 
 // A zero byte holds the line low for longest, so these two try it beside each generated byte.
-test "with more than one sample a bit, no byte that's sent on time or fast is a break" (
+test "above one sample a bit, bytes that are on time aren't a break, nor is a lone fast one" (
   byte: u16,
   data_bits: UsualDataBits,
   parity: Parity,
@@ -289,13 +297,14 @@ test "with more than one sample a bit, no byte that's sent on time or fast is a 
 ) {
   frame = FrameShape { data_bits, parity, stop_bits }
   settings = settings_of(baud_rate + extra_rate, baud_rate, frame)
+  expect not is_taken_for_a_break([0, 0, Int(byte), 0], settings, 100, phase)
   for percent in 100..=105 {
-    expect not is_taken_for_a_break(0, settings, percent, phase)
-    expect not is_taken_for_a_break(byte, settings, percent, phase)
+    expect not is_taken_for_a_break([0], settings, percent, phase)
+    expect not is_taken_for_a_break([Int(byte)], settings, percent, phase)
   }
 }
 
-test "with three samples a bit, no byte that's sent up to 5% slow is a break" (
+test "with three samples a bit, no bytes that are sent up to 5% slow or fast are a break" (
   byte: u16,
   data_bits: UsualDataBits,
   parity: Parity,
@@ -306,8 +315,7 @@ test "with three samples a bit, no byte that's sent up to 5% slow is a break" (
 ) {
   frame = FrameShape { data_bits, parity, stop_bits }
   settings = settings_of(3 * baud_rate + extra_rate - 1, baud_rate, frame)
-  for percent in 95..=100 {
-    expect not is_taken_for_a_break(0, settings, percent, phase)
-    expect not is_taken_for_a_break(byte, settings, percent, phase)
+  for percent in 95..=105 {
+    expect not is_taken_for_a_break([0, 0, Int(byte), 0], settings, percent, phase)
   }
 }

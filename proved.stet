@@ -7,7 +7,8 @@ import ./lowline {
 
 must be proved
 
-// The longest that a good byte holds the line low is from its start bit to its stop bit.
+// The longest that a good byte holds the line low is from its start bit to its stop bit. A
+// recording that misses a stop bit joins two bytes, and the proofs below don't cover that stretch.
 pub spec fn most_low_bits(frame: FrameShape) -> Int {
   1 + frame.data_bits + if frame.parity is :no_parity { 0 } else { 1 }
 }
