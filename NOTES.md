@@ -12,6 +12,8 @@
 4. A port whose glitch limit isn't below its frame time is refused.
 5. Every stretch gets exactly one verdict, in the order given.
 6. The verdicts and the frame time come from the settings of the port that was asked for, and looking those up can't change them.
+7. Rates and data bits are at least 1, and starts, lengths and glitch limits are at least 0. No other number reaches `classify`.
+8. A good byte is never a break, within the limits on the sample rate and the sender's speed that README.md gives.
 
 ## Other rules
 - Each stretch is judged alone, by its length. Stretches that touch, overlap or are out of order aren't joined, sorted or refused.

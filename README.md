@@ -38,7 +38,7 @@ demo/main.stet is a longer example, which logs breaks, counts framing errors and
 
 - **The lookup** is a `readonly fn`, so it can read your settings, but one that changes them doesn't compile. It returns none for a port that it doesn't know. If it fails, `classify` fails in the same way.
 - **Settings.** Parity is `:no_parity`, `:even`, `:odd`, `:mark` or `:space`, and stop bits are `:one`, `:one_and_a_half` or `:two`. For a baud rate such as 134.5, multiply both rates by the same number.
-- **Ranges.** Rates and data bits are at least 1. Starts, lengths and glitch limits are at least 0. Building a `Settings` or a `Stretch` from a number outside its range panics, so check one that you read with `Rate.of(n)`, `DataBits.of(n)` or `Samples.of(n)`.
+- **Ranges.** Rates and data bits are at least 1. Starts, lengths and glitch limits are at least 0. Building a `FrameShape`, a `Settings` or a `Stretch` from a number outside its range panics, so check one that you read with `Rate.of(n)`, `DataBits.of(n)` or `Samples.of(n)`.
 - **Refusals.** `classify` fails with `Refused { port, reason }`. The reason is `:unknown_port`, `:glitch_limit_too_high` if the limit isn't below the frame time, or `:frame_time_too_long` if an Int can't hold it.
 
 The package sees only lengths, so mind two things:
@@ -56,6 +56,17 @@ For all settings and stretches:
 - A good byte is never a break in these two cases. Both proofs assume that the recording catches each stop bit, so that a stretch comes from one byte, and that it adds at most one sample to a stretch.
   - The sender is no slower than the baud rate, and there's more than one sample for each bit that it sends.
   - The sender is at most 5% slow, there are at least three samples a bit, and a frame has at most 9 data bits.
+- The ranges are exactly those above. No settings or stretch holds a number outside them, and a number that passed its `of` check never makes building one panic.
 - The package's own code never overflows, panics or loops forever.
 
-The claims about `classify` are checked for a lookup that can't fail and for one that fails with an Int. A refusal's message is only tested. The ranges above are checked at run time, where your code builds the value.
+The proofs about `classify` use the lookups in this repository: ones that can't fail, and ones that fail with an Int or a record. They don't cover your lookup's own code, which may still panic, hang or return the wrong port's settings.
+
+## What's checked in other ways
+- **By the compiler:** a lookup can't change the settings. test/readonly_lookup.sh expects it to refuse one that edits a Map, one that edits a provider and one that writes a file.
+- **At run time:** a number's range, where your code builds the value. test/out_of_range.sh expects the panic for each field.
+- **Only tested:**
+  - A refusal's message, and that the lookup is asked just once.
+  - That sampling good bytes gives no break, which tries what the two proofs about them assume. The simulated line has clean edges and a steady clock.
+  - The demo, and the example above, which test/readme_example.sh runs from a project that has added the package.
+
+`stet prove --thorough` and `stet test --thorough --scripts` run all of these.
