@@ -149,6 +149,21 @@ test "the lookup's own failure reaches the caller" {
   expect classify(4, [], broken_lookup) fails Unreadable { port: 4 }
 }
 
+fn refusing_lookup(port: Int) -> Settings? { fail Refused { port, reason: :unknown_port } }
+
+// A lookup that tries its settings on another port first, and so passes on that port's refusal.
+fn trying_lookup(port: Int) -> Settings? {
+  _ = classify(3, [], rack)
+  rack(port)
+}
+
+test "the caller can catch a refusal that comes from the lookup" {
+  var refused_ports = List<Int>()
+  _ = classify(1, [], refusing_lookup) catch refusal { refused_ports.push(refusal.port) }
+  _ = classify(1, [], trying_lookup) catch refusal { refused_ports.push(refusal.port) }
+  expect refused_ports == [1, 3]
+}
+
 port Inventory {
   settings(port: Int) readonly -> Settings?
 }
