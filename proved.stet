@@ -83,24 +83,33 @@ pub proof fn refusal_names_the_fault(port: Int, stretches: [Stretch], found: Set
 
 data LookupFailed { code: Int }
 
-fn answer_of(found: Settings?, error_code: Int?) -> Settings? {
-  if error_code is some(code) { fail LookupFailed { code } }
-  found
+// A lookup can fail with a type of its own, or with the one that classify fails with.
+pub type Failure = own(Int) | refused(Refused)
+
+fn answer_of(found: Settings?, failure: Failure?) -> Settings? {
+  match failure {
+    some(:own(code)) => fail LookupFailed { code }
+    some(:refused(refusal)) => fail refusal
+    none => found
+  }
 }
 
-// The caller gets the lookup's failure exactly when there is one, so a lookup that's broken is
-// never taken for a port with no settings. A claim can't match a failure that's passed on, so this
-// function makes the call and catches it.
+// The caller can catch any failure of the lookup, and gets it unchanged, so a lookup that's broken
+// is never taken for a port with no settings. A claim can't match a failure that's passed on, so
+// this function makes the call, and returns what it catches.
 pub fn lookup_failure_is_passed_on(
   port: Int,
   stretches: [Stretch],
   found: Settings?,
-  error_code: Int?,
-) -> Int? {
-  claim result == error_code
+  failure: Failure?,
+) -> Failure? {
+  claim if failure is none { result is not some(:own(_)) } else { result == failure }
 
-  _ = classify(port, stretches, _ => answer_of(found, error_code)) catch failure {
-    if failure is LookupFailed { code } { return code }
+  _ = classify(port, stretches, _ => answer_of(found, failure)) catch caught {
+    return match caught {
+      LookupFailed { code } => :own(code)
+      Refused(refusal) => :refused(refusal)
+    }
   }
 
   none
