@@ -36,7 +36,7 @@ fn main() {
 
 demo/main.stet is a longer example, which logs breaks, counts framing errors and handles refusals.
 
-- **The lookup** is a `readonly fn`, so it can read your settings, but one that changes them doesn't compile. It returns none for a port that it doesn't know. If it fails, `classify` fails in the same way.
+- **The lookup** is a `readonly fn`, so it can read your settings, but one that changes them doesn't compile. It returns none for a port that it doesn't know. If it fails, with a type of your own or with `Refused`, `classify` fails in the same way.
 - **Settings.** Parity is `:no_parity`, `:even`, `:odd`, `:mark` or `:space`, and stop bits are `:one`, `:one_and_a_half` or `:two`. For a baud rate such as 134.5, multiply both rates by the same number.
 - **Ranges.** Rates and data bits are at least 1. Starts, lengths and glitch limits are at least 0. Building a `FrameShape`, a `Settings` or a `Stretch` from a number outside its range panics, so check one that you read with `Rate.of(n)`, `DataBits.of(n)` or `Samples.of(n)`.
 - **Refusals.** `classify` fails with `Refused { port, reason }`. The reason is `:unknown_port`, `:glitch_limit_too_high` if the limit isn't below the frame time, or `:frame_time_too_long` if an Int can't hold it.
@@ -51,7 +51,7 @@ For all settings and stretches:
 - The frame time is the least whole number of samples that isn't shorter than the true duration.
 - The answer comes from the settings that the lookup returned for the port that you named.
 - A call succeeds exactly when the lookup returns settings whose glitch limit is below their frame time, and that time fits in an Int.
-- A refusal names the port that you asked for, and its reason and numbers are true of that port's settings. A failure of the lookup reaches you as it is.
+- A refusal by the package names the port that you asked for, and its reason and numbers are true of that port's settings. A failure of the lookup reaches you as it is, even if it's a `Refused` that names another port.
 - If a stretch is a break, so is any longer one with the same settings.
 - A good byte is never a break in these two cases. Both proofs assume that the recording catches each stop bit, so that a stretch comes from one byte, and that it adds at most one sample to a stretch.
   - The sender is no slower than the baud rate, and there's more than one sample for each bit that it sends.
@@ -59,7 +59,7 @@ For all settings and stretches:
 - The ranges are exactly those above. No settings or stretch holds a number outside them, and a number that passed its `of` check never makes building one panic.
 - The package's own code never overflows, panics or loops forever.
 
-The proofs about `classify` use the lookups in this repository: ones that can't fail, and ones that fail with an Int or a record. They don't cover your lookup's own code, which may still panic, hang or return the wrong port's settings.
+The proofs about `classify` use the lookups in this repository: ones that can't fail, and ones that fail with an Int, a record or a `Refused`. They don't cover your lookup's own code, which may still panic, hang or return the wrong port's settings.
 
 ## What's checked in other ways
 - **By the compiler:** a lookup can't change the settings. test/readonly_lookup.sh expects it to refuse one that edits a Map, one that edits a provider and one that writes a file.

@@ -59,10 +59,11 @@ Refused is Shown {
 
 // Asks the lookup for the port's settings, once, and judges every stretch by them. The lookup
 // returns none for a port that it doesn't know. If it fails, its failure is passed on.
+// Its type names Refused, or a caller couldn't catch that when the lookup may fail with it too.
 pub fn classify<E>(
   port: Int,
   stretches: [Stretch],
-  lookup: readonly fn(Int) -> Settings? fails E,
+  lookup: readonly fn(Int) -> Settings? fails Refused | E,
 ) -> Report fails Refused | E {
   claim ask.calls.size == 1
   claim before ask(asked, _) { asked == port }
@@ -76,7 +77,8 @@ pub fn classify<E>(
 }
 
 // A claim can't name the calls of a function parameter, so the lookup is only called through this.
-fn ask<E>(port: Int, lookup: readonly fn(Int) -> Settings? fails E) -> Settings? fails E {
+fn ask<E>(port: Int, lookup: readonly fn(Int) -> Settings? fails Refused | E) -> Settings?
+    fails Refused | E {
   lookup(port)
 }
 
