@@ -141,6 +141,13 @@ test "a port that the lookup doesn't know is refused" {
   expect message_of(:unknown_port) == "port 4 has no settings"
 }
 
+test "a port with no settings is refused even if every other port has some" (port: Int) {
+  expect classify(port, [], asked => if asked == port { none } else { console }) fails Refused {
+    port,
+    reason: :unknown_port,
+  }
+}
+
 data Unreadable { port: Int }
 
 fn broken_lookup(port: Int) -> Settings? { fail Unreadable { port } }

@@ -48,36 +48,42 @@ pub proof fn longer_break_is_never_lost(settings: Settings, first: [Stretch], se
   }
 }
 
-// A port is never judged, or refused, by another port's settings. The claims on classify can't see
-// what the lookup itself is asked, so this one gives it a lookup whose answer depends on that.
+// The claims on classify can't see what the lookup itself is asked. So the next two proofs give it
+// this one, which has one answer for the port and another for all the rest.
+fn rack(asked: Int, port: Int, own: Settings?, others: Settings?) -> Settings? {
+  if asked == port { own } else { others }
+}
+
+// A port is never judged, or refused, by another port's settings, even if it has none of its own.
 pub proof fn other_ports_never_matter(
   port: Int,
   stretches: [Stretch],
-  own: Settings,
+  own: Settings?,
   others: Settings?,
 ) {
-  claim if classify(port, stretches, asked => if asked == port {
-    own
+  claim if classify(port, stretches, n => rack(n, port, own, others)) returns report {
+    own is some(settings) and is_usable(settings) and is_right(report, stretches, settings)
   } else {
-    others
-  }) returns report {
-    is_usable(own) and is_right(report, stretches, own)
-  } else {
-    not is_usable(own)
+    not (own is some(settings) and is_usable(settings))
   }
 }
 
 // A refusal never sends the engineer to the wrong port, or after a fault that isn't there.
-pub proof fn refusal_names_the_fault(port: Int, stretches: [Stretch], found: Settings?) {
-  claim if classify(port, stretches, _ => found) fails Refused(refusal) {
+pub proof fn refusal_names_the_fault(
+  port: Int,
+  stretches: [Stretch],
+  own: Settings?,
+  others: Settings?,
+) {
+  claim if classify(port, stretches, n => rack(n, port, own, others)) fails Refused(refusal) {
     refusal.port == port
-      and if found is some(settings) {
+      and if own is some(settings) {
         is_true_of(refusal.reason, settings)
       } else {
         refusal.reason is :unknown_port
       }
   } else {
-    found is some(settings) and is_usable(settings)
+    own is some(settings) and is_usable(settings)
   }
 }
 
