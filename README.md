@@ -49,7 +49,7 @@ The package sees only lengths, so mind two things:
 For all settings and stretches:
 - A stretch is a break exactly when it lasts as long as a whole frame, stop bits included, and a glitch exactly when it's no longer than the glitch limit. Each stretch gets one verdict, in order.
 - The frame time is the least whole number of samples that isn't shorter than the true duration.
-- The answer comes from the settings that the lookup returned for the port that you named.
+- The lookup is asked once, and only about the port that you named. The answer comes from the settings that it returned.
 - A call succeeds exactly when the lookup returns settings whose glitch limit is below their frame time, and that time fits in an Int.
 - A refusal by the package names the port that you asked for, and its reason and numbers are true of that port's settings. A failure of the lookup reaches you as it is, even if it's a `Refused` that names another port.
 - If a stretch is a break, so is any longer one with the same settings.
@@ -65,7 +65,7 @@ The proofs about `classify` use the lookups in this repository: ones that can't 
 - **By the compiler:** a lookup can't change the settings. test/readonly_lookup.sh expects it to refuse one that edits a Map, one that edits a provider and one that writes a file.
 - **At run time:** a number's range, where your code builds the value. test/out_of_range.sh expects the panic for each field.
 - **Only tested:**
-  - A refusal's message, and that the lookup is asked just once.
+  - A refusal's message.
   - That sampling good bytes gives no break, which tries what the two proofs about them assume. The simulated line has clean edges and a steady clock.
   - The demo, and the example above, which test/readme_example.sh runs from a project that has added the package.
 

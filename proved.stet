@@ -92,7 +92,7 @@ data LookupFailed { code: Int }
 // A lookup can fail with a type of its own, or with the one that classify fails with.
 pub type Failure = own(Int) | refused(Refused)
 
-fn answer_of(found: Settings?, failure: Failure?) -> Settings? {
+fn answer_of(_asked: Int, found: Settings?, failure: Failure?) -> Settings? {
   match failure {
     some(:own(code)) => fail LookupFailed { code }
     some(:refused(refusal)) => fail refusal
@@ -111,7 +111,7 @@ pub fn lookup_failure_is_passed_on(
 ) -> Failure? {
   claim if failure is none { result is not some(:own(_)) } else { result == failure }
 
-  _ = classify(port, stretches, _ => answer_of(found, failure)) catch caught {
+  _ = classify(port, stretches, asked => answer_of(asked, found, failure)) catch caught {
     return match caught {
       LookupFailed { code } => :own(code)
       Refused(refusal) => :refused(refusal)
@@ -119,6 +119,15 @@ pub fn lookup_failure_is_passed_on(
   }
 
   none
+}
+
+// The lookup is asked once, and only about the named port, whatever it answers or fails with. So
+// its answer can't change partway through a call, and its failure can't be hidden by a second try.
+pub fn lookup_is_asked_once(port: Int, stretches: [Stretch], found: Settings?, failure: Failure?) {
+  claim answer_of.calls.size == 1
+  claim before answer_of(asked, _, _) { asked == port }
+
+  _ = classify(port, stretches, asked => answer_of(asked, found, failure)) catch _ {}
 }
 
 // The ranges that README.md promises. The numbers are written out here, since every other claim
