@@ -120,6 +120,16 @@ test "a refusal names the port and says what's wrong" {
     == "port 4 has a frame time of more samples than an Int can hold"
 }
 
+test "a refusal's message has its numbers whole, however large" (
+  port: Int,
+  glitch_limit: Samples,
+  frame_time: Samples,
+) {
+  reason = Reason.glitch_limit_too_high(Thresholds { glitch_limit, frame_time })
+  words = "{Refused { port, reason }}".replace(",", "")
+  expect words.words().filter_map(word => word.to_int()) == [port, glitch_limit, frame_time]
+}
+
 fn rack(port: Int) -> Settings? {
   match port {
     1 => console
