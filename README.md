@@ -41,13 +41,15 @@ demo/main.stet is a longer example, which logs breaks, counts framing errors and
 - **Ranges.** Rates and data bits are at least 1. Starts, lengths and glitch limits are at least 0. Building a `FrameShape`, a `Settings` or a `Stretch` from a number outside its range panics, so check one that you read with `Rate.of(n)`, `DataBits.of(n)` or `Samples.of(n)`.
 - **Refusals.** `classify` fails with `Refused { port, reason }`. The reason is `:unknown_port`, `:glitch_limit_too_high` if the limit isn't below the frame time, or `:frame_time_too_long` if an Int can't hold it.
 
-The package sees only lengths, so mind two things:
+The package sees only lengths, so mind these things:
 - A good byte's low bits come back as framing errors. Leave out the stretches that your receiver decoded.
 - Take at least three samples a bit. With fewer, a good zero byte from a slow sender can look like a break. At 11,000 samples a second and 10,000 baud, 8N1, one that's sent 2% slow can touch 11 samples, which is the frame time. At one sample a bit or fewer, so can one that's sent on time. Near that rate, a fast sender's stop bit can also fall between two samples, and join two bytes into one stretch.
+- A longer frame leaves less room for a slow sender, and more samples don't always help. With parity and one stop bit, a zero byte that's sent 5% slow can look like a break with 11 data bits at three samples a bit, and with 17 even at a hundred.
+- Hold a break for at least the frame time that's reported. In the example above, a frame lasts 86.81 sample periods, and a line that's low for between 86 and 87 is recorded as either, depending on where the samples fall. So a break of exactly one frame can be missed, and a slightly shorter stretch can be taken for one.
 
 ## What's proved
 For all settings and stretches:
-- A stretch is a break exactly when it lasts as long as a whole frame, stop bits included, and a glitch exactly when it's no longer than the glitch limit. Each stretch gets one verdict, in order.
+- A stretch is a break exactly when its recorded length covers a whole frame, stop bits included, and a glitch exactly when it's no longer than the glitch limit. Each stretch gets one verdict, in order.
 - The frame time is the least whole number of samples that isn't shorter than the true duration.
 - The lookup is asked once, and only about the port that you named. The answer comes from the settings that it returned.
 - A call succeeds exactly when the lookup returns settings whose glitch limit is below their frame time, and that time fits in an Int.
@@ -59,7 +61,7 @@ For all settings and stretches:
 - The ranges are exactly those above. No settings or stretch holds a number outside them, and a number that passed its `of` check never makes building one panic.
 - The package's own code never overflows, panics or loops forever.
 
-The proofs about `classify` use the lookups in this repository: ones that can't fail, and ones that fail with an Int, a record or a `Refused`. They don't cover your lookup's own code, which may still panic, hang or return the wrong port's settings.
+The proofs about `classify` use the lookups in this repository: ones that can't fail, and ones that fail with an Int, a record or a `Refused`. They don't cover your lookup's own code, which may still panic, hang or return the wrong port's settings. They also assume that the lookup doesn't call `classify` itself. One that does is only tested.
 
 ## What's checked in other ways
 - **By the compiler:** a lookup can't change the settings. test/readonly_lookup.sh expects it to refuse one that edits a Map, one that edits a provider and one that writes a file.
@@ -67,6 +69,7 @@ The proofs about `classify` use the lookups in this repository: ones that can't 
 - **Only tested:**
   - A refusal's message.
   - That sampling good bytes gives no break, which tries what the two proofs about them assume. The simulated line has clean edges and a steady clock.
+  - That a line held low for the reported frame time is recorded as a break, on that same line.
   - The demo, and the example above, which test/readme_example.sh runs from a project that has added the package.
 
 `stet prove --thorough` and `stet test --thorough --scripts` run all of these.

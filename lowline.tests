@@ -181,6 +181,15 @@ test "the caller can catch a refusal that comes from the lookup" {
   expect refused_ports == [1, 3]
 }
 
+test "a lookup that classifies another port doesn't change this port's answer" {
+  report = classify(1, stretches_of([100]), port => {
+    _ = classify(2, stretches_of([100]), rack)
+    rack(port)
+  })
+
+  expect report == Report { frame_time: 87, verdicts: [:break] }
+}
+
 port Inventory {
   settings(port: Int) readonly -> Settings?
 }
@@ -313,6 +322,37 @@ test "at 1.01 samples a bit, two zero bytes that are sent 2% fast can run togeth
   expect recording_of([0, 0], settings, 102, 91) == [Stretch { start: 0, length: 18 }]
   expect is_taken_for_a_break([0, 0], settings, 102, 91)
   expect not is_taken_for_a_break([0, 0], settings, 100, each(0..=99))
+}
+
+test "a long frame that's sent 5% slow can be a break, at three samples a bit or at many more" {
+  (sample_rate, data_bits) = each((30_000, 11), (1_000_000, 17))
+  frame = FrameShape { data_bits, parity: :even, stop_bits: :one }
+  expect is_taken_for_a_break([0], settings_of(sample_rate, 10_000, frame), 95, 0)
+}
+
+// NOTES.md has the open question about this.
+test "the low bits of five good bytes come back as 16 framing errors" {
+  stretches = recording_of("Hello".bytes.map(Int), console, 100, 0)
+  expect classify(1, stretches, _ => console).verdicts == List.filled(16, Verdict.framing_error)
+}
+
+// Returns the console's verdicts on a line that's held low for ten bits at this baud rate.
+fn verdicts_of_ten_low_bits(baud_rate: Rate, phase: Phase) -> List<Verdict> {
+  sender = settings_of(console.sample_rate, baud_rate, FrameShape { ..eight_n_one, data_bits: 9 })
+  classify(1, recording_of([0], sender, 100, phase), _ => console).verdicts
+}
+
+// NOTES.md has the open question about this.
+test "within a sample of the frame time, the verdict depends on where the samples fall" {
+  // A whole frame is 86.81 sample periods, and the second sender's ten bits are 86.21.
+  expect verdicts_of_ten_low_bits(115_200, each(0..=80)) == [:break]
+  expect verdicts_of_ten_low_bits(115_200, 81) == [:framing_error]
+  expect verdicts_of_ten_low_bits(116_000, 20) == [:break]
+  expect verdicts_of_ten_low_bits(116_000, 21) == [:framing_error]
+}
+
+test "a line that's held low for the whole frame time is a break, wherever the samples fall" {
+  expect verdicts_of_ten_low_bits(114_942, each(0..=99)) == [:break]  // 87.0004 sample periods
 }
 
 type UsualDataBits = Int where 1 <= it <= 9
