@@ -206,7 +206,7 @@ test "the lookup is asked once, however many stretches there are"
   expect Inventory.settings.calls.map(call => call.args.port) == [1]
 }
 
-// NOTES.md has the open question about this.
+// README.md warns of this.
 test "at one sample a bit, a zero byte that touches ten samples is taken for a break" {
   expect verdicts_of([9, 10], settings_of(9600, 9600)) == [:framing_error, :break]
 }
@@ -304,7 +304,7 @@ test "a byte is recorded as its runs of low bits" {
     == [Stretch { start: 0, length: 6 }, Stretch { start: 18, length: 9 }]
 }
 
-// NOTES.md has the open question about this.
+// README.md warns of this.
 test "at 1.1 samples a bit, a zero byte that's sent 2% slow is taken for a break" {
   settings = settings_of(11_000, 10_000)
   expect recording_of([0], settings, 98, 0) == [Stretch { start: 0, length: 11 }]
@@ -330,7 +330,7 @@ test "a long frame that's sent 5% slow can be a break, at three samples a bit or
   expect is_taken_for_a_break([0], settings_of(sample_rate, 10_000, frame), 95, 0)
 }
 
-// NOTES.md has the open question about this.
+// README.md warns of this.
 test "the low bits of five good bytes come back as 16 framing errors" {
   stretches = recording_of("Hello".bytes.map(Int), console, 100, 0)
   expect classify(1, stretches, _ => console).verdicts == List.filled(16, Verdict.framing_error)
@@ -342,7 +342,7 @@ fn verdicts_of_ten_low_bits(baud_rate: Rate, phase: Phase) -> List<Verdict> {
   classify(1, recording_of([0], sender, 100, phase), _ => console).verdicts
 }
 
-// NOTES.md has the open question about this.
+// README.md warns of this.
 test "within a sample of the frame time, the verdict depends on where the samples fall" {
   // A whole frame is 86.81 sample periods, and the second sender's ten bits are 86.21.
   expect verdicts_of_ten_low_bits(115_200, each(0..=80)) == [:break]
