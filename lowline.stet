@@ -7,6 +7,8 @@ must be proved
 must not panic
 must terminate
 
+part frames
+
 // A count of samples, or a sample's position in a recording.
 pub type Samples = Int where it >= 0
 
@@ -27,7 +29,7 @@ pub data Settings {
   glitch_limit: Samples,  // The longest stretch that's still a glitch.
 }
 
-// A stretch in which the line sat low. Only its length decides its verdict.
+// A stretch in which the line sat low.
 pub data Stretch { start: Samples, length: Samples }
 
 pub type Verdict = glitch | framing_error | break
@@ -39,7 +41,15 @@ pub data Report {
 
 pub data Refused { port: Int, reason: Reason }
 
-pub type Reason = unknown_port | frame_time_too_long | glitch_limit_too_high(Thresholds)
+pub type Reason =
+  | unknown_port
+  | frame_time_too_long
+  | glitch_limit_too_high(Thresholds)
+  // Only read_frames gives the rest.
+  | too_many_data_bits
+  | too_few_samples_a_bit
+  | glitch_limit_over_half_a_bit
+  | misplaced_stretch(Size)  // Its position in the list, from 0.
 
 pub data Thresholds { glitch_limit: Samples, frame_time: Samples }
 
@@ -50,6 +60,12 @@ Refused is Shown {
       :frame_time_too_long => "a frame time of more samples than an Int can hold"
       :glitch_limit_too_high(Thresholds { glitch_limit, frame_time }) => {
         "a glitch limit of {glitch_limit}, which isn't below its frame time of {frame_time}"
+      }
+      :too_many_data_bits => "more than {max_data_bits} data bits"
+      :too_few_samples_a_bit => "fewer than {min_samples_a_bit} samples a bit"
+      :glitch_limit_over_half_a_bit => "a glitch limit of more than half a bit"
+      :misplaced_stretch(position) => {
+        "a stretch at position {position} that starts before the previous one ends or runs past the end"
       }
     }
 
@@ -89,6 +105,12 @@ fn classify_with(port: Int, stretches: [Stretch], settings: Settings) -> Report 
     refusal.port == port and is_true_of(refusal.reason, settings)
   }
 
+  thresholds = thresholds_of(port, settings)
+  verdicts = stretches.map(stretch => thresholds.verdict(stretch.length))
+  Report { frame_time: thresholds.frame_time, verdicts }
+}
+
+fn thresholds_of(port: Int, settings: Settings) -> Thresholds fails Refused {
   glitch_limit = settings.glitch_limit
   frame_time = settings.frame_time() else fail Refused { port, reason: :frame_time_too_long }
   thresholds = Thresholds { glitch_limit, frame_time }
@@ -96,7 +118,7 @@ fn classify_with(port: Int, stretches: [Stretch], settings: Settings) -> Report 
     fail Refused { port, reason: :glitch_limit_too_high(thresholds) }
   }
 
-  Report { frame_time, verdicts: stretches.map(stretch => thresholds.verdict(stretch.length)) }
+  thresholds
 }
 
 fn Thresholds.verdict(self, length: Samples) -> Verdict {
@@ -172,7 +194,8 @@ pub spec fn is_right(report: Report, stretches: [Stretch], settings: Settings) -
     }
 }
 
-// Whether the reason is what's wrong with these settings, and any numbers in it are theirs.
+// Whether the reason is what's wrong with these settings for classify, and any numbers in it are
+// theirs.
 pub spec fn is_true_of(reason: Reason, settings: Settings) -> Bool {
   match reason {
     :unknown_port => false
@@ -183,5 +206,7 @@ pub spec fn is_true_of(reason: Reason, settings: Settings) -> Bool {
         and covers_frame(settings, frame_time)
         and not covers_frame(settings, frame_time - 1)
     }
+    :too_many_data_bits | :too_few_samples_a_bit | :glitch_limit_over_half_a_bit => false
+    :misplaced_stretch(_) => false
   }
 }
