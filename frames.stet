@@ -6,6 +6,16 @@ part of lowline
 const max_data_bits = 9
 const min_samples_a_bit = 4
 
+pub data Event { start: Samples, kind: EventKind }
+
+// The first three are frames, and hold the value of the data bits. A break holds its length.
+pub type EventKind =
+  | good(Int)
+  | parity_error(Int)
+  | framing_error(Int)
+  | break(Samples)
+  | false_start
+
 // A port's settings, once they're known to be fit for reading frames.
 type Receiver { settings: Settings, thresholds: Thresholds }
 
@@ -40,8 +50,61 @@ fn join(port: Int, stretches: [Stretch], end: Samples) -> List<Stretch> fails Re
       line.push(stretch)
     }
 
-    previous_end = stretch.start + stretch.length
+    previous_end = stretch.end()
   }
 
   line
 }
+
+// Reads the frame that the line's first stretch opens.
+fn Receiver.read_frame(self, line: [Stretch]) -> EventKind {
+  frame = @settings.frame
+  var value = 0, ones = 0
+  for place in 0..frame.data_bits {
+    bit = @read_bit(line, place + 1)
+    value += bit << place
+    ones += bit
+  }
+
+  if @read_bit(line, frame.stop_bit()) == 0 { return :framing_error(value) }
+  due = parity_bit(frame.parity, ones) else return :good(value)
+  if @read_bit(line, frame.data_bits + 1) == due { :good(value) } else { :parity_error(value) }
+}
+
+type Bit = Int where 0 <= it <= 1
+
+// Reads a bit of the frame that the line's first stretch opens. It looks no further than that bit,
+// so a recording's frames together cost only a few steps for each stretch.
+fn Receiver.read_bit(self, line: [Stretch], bit: Size) -> Bit {
+  sample = line[0].start + @offset(bit)
+  for stretch in line {
+    if stretch.start > sample { break }
+    if sample < stretch.end() and stretch.length > @thresholds.glitch_limit { return 0 }
+  }
+
+  1
+}
+
+// Returns how many samples after a frame's start this bit is read. The start bit is bit 0.
+fn Receiver.offset(self, bit: Size) -> Samples {
+  Int(i128(2 * bit + 1) * @settings.sample_rate / (2 * i128(@settings.baud_rate)))
+}
+
+// Returns the number of the first stop bit.
+fn FrameShape.stop_bit(self) -> Size {
+  1 + @data_bits + if @parity is :no_parity { 0 } else { 1 }
+}
+
+// Returns the parity bit that's due after data bits with this many ones.
+fn parity_bit(parity: Parity, ones: Size) -> Bit? {
+  match parity {
+    :no_parity => none
+    :even => ones % 2
+    :odd => 1 - ones % 2
+    :mark => 1
+    :space => 0
+  }
+}
+
+// Returns the first sample after the stretch.
+fn Stretch.end(self) -> Samples { @start + @length }

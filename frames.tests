@@ -70,3 +70,36 @@ test "each new refusal names the port and says what's wrong" {
   expect message_of(:misplaced_stretch(300))
     == "port 4 has a stretch at position 300 that starts before the previous one ends or runs past the end"
 }
+
+fn frame_of(pairs: [(Samples, Samples)], settings: Settings = ten_x) -> EventKind {
+  Receiver.new(1, settings).read_frame(lows(pairs))
+}
+
+test "a frame's data bits come lowest first, and low is 0" {
+  expect frame_of([(100, 40), (150, 20), (180, 10), (200, 10)]) == :good(72)
+  expect frame_of([(0, 10)], with_data_bits(ten_x, 9)) == :good(511)
+  expect frame_of([(0, 10)], with_data_bits(ten_x, 1)) == :good(1)
+}
+
+test "a glitch counts as high line, even on a sample that's read" {
+  expect frame_of([(0, 10), (14, 3)]) == :good(255)
+  expect frame_of([(0, 10), (14, 4)]) == :good(254)
+}
+
+// Its frame time is 87, and a frame's stop sample is its start plus 82.
+fn seven_bits(parity: Parity) -> Settings {
+  Settings { ..console, frame: FrameShape { data_bits: 7, parity, stop_bits: :one } }
+}
+
+test "the parity bit is judged by the port's parity" {
+  two_ones: List<(Samples, Samples)> = [(0, 9), (17, 44), (69, 9)]
+  expect frame_of(two_ones, seven_bits(each(:even, :space))) == :good(65)
+  expect frame_of(two_ones, seven_bits(each(:odd, :mark))) == :parity_error(65)
+  expect frame_of([(0, 9)], seven_bits(each(:even, :mark))) == :good(127)
+  expect frame_of([(0, 9)], seven_bits(each(:odd, :space))) == :parity_error(127)
+}
+
+test "the stop sample is rounded down, and a low one outranks a wrong parity bit" {
+  expect frame_of([(0, 9), (17, 44), (69, 13)], seven_bits(:odd)) == :parity_error(65)
+  expect frame_of([(0, 9), (17, 44), (69, 14)], seven_bits(:odd)) == :framing_error(65)
+}
