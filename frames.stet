@@ -6,6 +6,12 @@ part of lowline
 const max_data_bits = 9
 const min_samples_a_bit = 4
 
+pub data Reading {
+  frame_time: Samples,
+  events: List<Event>,       // In order of their starts.
+  held_back: List<Stretch>,  // These go in front of the next buffer's stretches.
+}
+
 pub data Event { start: Samples, kind: EventKind }
 
 // The first three are frames, and hold the value of the data bits. A break holds its length.
@@ -15,6 +21,19 @@ pub type EventKind =
   | framing_error(Int)
   | break(Samples)
   | false_start
+
+// Reads the stretches as frames, breaks and false starts, and holds back what the end may have cut.
+// The end is the first sample that's not yet recorded. The lookup is used as classify uses it.
+pub fn read_frames<E>(
+  port: Int,
+  stretches: [Stretch],
+  end: Samples,
+  lookup: readonly fn(Int) -> Settings? fails Refused | E,
+) -> Reading fails Refused | E {
+  settings = ask(port, lookup) else fail Refused { port, reason: :unknown_port }
+  receiver = Receiver.new(port, settings)
+  receiver.read(join(port, stretches, end), end)
+}
 
 // A port's settings, once they're known to be fit for reading frames.
 type Receiver { settings: Settings, thresholds: Thresholds }
@@ -54,6 +73,37 @@ fn join(port: Int, stretches: [Stretch], end: Samples) -> List<Stretch> fails Re
   }
 
   line
+}
+
+// Reads a line, which is a recording's stretches once they're joined.
+fn Receiver.read(self, line: [Stretch], end: Samples) -> Reading {
+  frame_time = @thresholds.frame_time
+  stop_offset = @offset(@settings.frame.stop_bit())
+
+  // A stretch that reaches the end may yet be a glitch or not, so the level is unknown from there.
+  known_until = if line.last() is some(last) and last.end() == end { last.start } else { end }
+
+  var events = List<Event>(), stop_sample = -1
+  for at, stretch in line {
+    start = stretch.start
+    if stretch.end() == end { return Reading { frame_time, events, held_back: line[at..] } }
+
+    verdict = @thresholds.verdict(stretch.length)
+    if verdict is :break {
+      events.push(Event { start, kind: :break(stretch.length) })
+    } else if verdict is :glitch or start <= stop_sample {
+      continue
+    } else if stretch.length <= @settings.half_bit() {
+      events.push(Event { start, kind: :false_start })
+    } else if stop_offset < known_until - start {
+      events.push(Event { start, kind: @read_frame(line[at..]) })
+      stop_sample = start + stop_offset
+    } else {
+      return Reading { frame_time, events, held_back: line[at..] }
+    }
+  }
+
+  Reading { frame_time, events, held_back: [] }
 }
 
 // Reads the frame that the line's first stretch opens.

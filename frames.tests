@@ -103,3 +103,146 @@ test "the stop sample is rounded down, and a low one outranks a wrong parity bit
   expect frame_of([(0, 9), (17, 44), (69, 13)], seven_bits(:odd)) == :parity_error(65)
   expect frame_of([(0, 9), (17, 44), (69, 14)], seven_bits(:odd)) == :framing_error(65)
 }
+
+fn reading_of(
+  pairs: [(Samples, Samples)],
+  end: Samples = 1000,
+  settings: Settings = ten_x,
+) -> Reading {
+  read_frames(1, lows(pairs), end, _ => settings)
+}
+
+// Returns each event's start and kind, and expects that nothing is held back.
+fn events_of(
+  pairs: [(Samples, Samples)],
+  end: Samples = 1000,
+  settings: Settings = ten_x,
+) -> List<(Samples, EventKind)> {
+  reading = reading_of(pairs, end, settings)
+  expect reading.held_back == []
+  reading.events.map(event => (event.start, event.kind))
+}
+
+fn is_all_held_back(pairs: [(Samples, Samples)], end: Samples) -> Bool {
+  reading_of(pairs, end) == Reading { frame_time: 100, events: [], held_back: lows(pairs) }
+}
+
+const hi: List<(Samples, Samples)> = [
+  (100, 40),
+  (150, 20),
+  (180, 10),
+  (200, 10),
+  (220, 20),
+  (250, 10),
+  (280, 10),
+]
+
+test "two bytes that are sent back to back are good, with or without a glitch" {
+  expect events_of(each(hi, hi[..1] + [(144, 3)] + hi[1..]))
+    == [(100, :good(72)), (200, :good(105))]
+}
+
+test "a growing stretch is a zero byte, then a framing error, then only a break" {
+  expect events_of([(0, 95)]) == [(0, :good(0))]
+  expect events_of([(0, each(96, 99))]) == [(0, :framing_error(0))]
+  expect events_of([(0, 100)]) == [(0, :break(100))]
+}
+
+test "a break can begin inside a frame, and half a bit is a false start" {
+  expect events_of([(0, 10), (50, 200), (300, 5), (320, 6)])
+    == [(0, :framing_error(15)), (50, :break(200)), (300, :false_start), (320, :good(255))]
+}
+
+test "stretches are joined before they're judged" {
+  expect events_of([(0, 3), (3, 3)]) == [(0, :good(255))]
+  expect events_of([(0, 99), (99, 1)]) == [(0, :break(100))]
+}
+
+test "a stretch belongs to a frame up to its stop sample, and only the first stop bit is read" {
+  stop_bits = each(StopBits.one, :two)
+  settings = Settings { ..ten_x, frame: FrameShape { ..eight_n_one, stop_bits } }
+  expect events_of([(0, 10), (95, 10)], 1000, settings) == [(0, :framing_error(255))]
+  expect events_of([(0, 10), (96, 10)], 1000, settings) == [(0, :good(255)), (96, :good(255))]
+  expect reading_of([], 1000, settings).frame_time == if stop_bits is :one { 100 } else { 110 }
+}
+
+test "a frame with parity gives one event" {
+  expect reading_of([], 1000, seven_bits(:even)).frame_time == 87
+  expect events_of([(0, 9), (17, 44), (69, 9)], 1000, seven_bits(:even)) == [(0, :good(65))]
+  expect events_of([(0, 9), (17, 44), (69, 13)], 1000, seven_bits(:odd)) == [(0, :parity_error(65))]
+}
+
+test "a frame that the end cuts is held back, and read with the next buffer" {
+  expect reading_of([(100, 40), (150, 20), (180, 10), (200, 10), (220, 10)], 230) == Reading {
+    frame_time: 100,
+    events: [Event { start: 100, kind: :good(72) }],
+    held_back: lows([(200, 10), (220, 10)]),
+  }
+
+  expect events_of([(200, 10), (220, 10), (230, 10), (250, 10), (280, 10)]) == [(200, :good(105))]
+}
+
+test "so is a break" {
+  expect is_all_held_back([(0, 60)], 60)
+  expect events_of([(0, 60), (60, 60)]) == [(0, :break(120))]
+  expect is_all_held_back([(0, 500)], 500)
+}
+
+test "a frame is finished once the level at its stop sample is known" {
+  expect is_all_held_back([(0, 10)], 95)
+  expect events_of([(0, 10)], 96) == [(0, :good(255))]
+  expect is_all_held_back([(0, 10), (94, 2)], 96)
+  expect events_of([(0, 10), (94, 2)], 97) == [(0, :good(255))]
+  expect is_all_held_back([(0, 10), (95, 2)], 97)
+  expect reading_of([(0, 10), (96, 2)], 98).held_back == lows([(96, 2)])
+}
+
+test "what's held back is joined, and keeps its glitches" {
+  expect reading_of([(0, 2), (10, 4), (14, 6), (30, 1), (40, 0)], 40).held_back
+    == lows([(10, 10), (30, 1), (40, 0)])
+}
+
+test "the end can be the largest Int" {
+  most = Int.max_value()
+  expect is_all_held_back([(most - 20, 10)], most)
+  expect reading_of([(most - 20, 21)], most) fails Refused {
+    port: 1,
+    reason: :misplaced_stretch(0),
+  }
+
+  expect events_of([(most - 96, 10)], most) == [(most - 96, :good(255))]
+}
+
+test "the largest rates are read exactly" {
+  most = Int.max_value()
+  stop_sample = 8_762_203_435_012_037_016  // 9.5 tenths of the sample rate, rounded down
+  expect events_of([(0, stop_sample)], most, settings_of(most, 10)) == [(0, :good(0))]
+  expect events_of([(0, stop_sample + 1)], most, settings_of(most, 10)) == [(0, :framing_error(0))]
+}
+
+test "with no stretches, the reading still has the frame time" {
+  expect reading_of([], each(0, 1000), Settings { ..too_slow, sample_rate: 400_000 })
+    == Reading { frame_time: 40, events: [], held_back: [] }
+}
+
+test "a port is refused before its stretches are" {
+  overlap = lows([(0, 10), (9, 10)])
+  expect read_frames(4, overlap, 1000, rack) fails Refused { port: 4, reason: :unknown_port }
+  expect read_frames(4, overlap, 1000, _ => too_slow) fails Refused {
+    port: 4,
+    reason: :too_few_samples_a_bit,
+  }
+
+  expect read_frames(1, overlap, 1000, rack) fails Refused {
+    port: 1,
+    reason: :misplaced_stretch(1),
+  }
+}
+
+test "the caller of read_frames can catch any failure of the lookup" {
+  expect read_frames(4, [], 0, broken_lookup) fails Unreadable { port: 4 }
+
+  var refused_ports = List<Int>()
+  _ = read_frames(1, [], 0, trying_lookup) catch refusal { refused_ports.push(refusal.port) }
+  expect refused_ports == [3]
+}

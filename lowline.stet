@@ -1,5 +1,5 @@
 // Tells a deliberate break on a serial line from a corrupted byte or a noise spike, by how long the
-// line sat low.
+// line sat low, or by reading the line as frames.
 
 pub module
 
