@@ -246,3 +246,193 @@ test "the caller of read_frames can catch any failure of the lookup" {
   _ = read_frames(1, [], 0, trying_lookup) catch refusal { refused_ports.push(refusal.port) }
   expect refused_ports == [3]
 }
+
+// Any shape of frame, at 4 to 8 samples a bit, with any glitch limit that's accepted.
+data SmallPort {
+  data_bits: UsualDataBits,
+  parity: Parity,
+  stop_bits: StopBits,
+  baud_rate: Small,
+  extra_rate: u8,
+  glitch_limit: u8,
+}
+
+fn SmallPort.settings(self) -> Settings {
+  sample_rate = 4 * @baud_rate + Int(@extra_rate) % (4 * @baud_rate + 1)
+  Settings {
+    sample_rate,
+    baud_rate: @baud_rate,
+    frame: FrameShape { data_bits: @data_bits, parity: @parity, stop_bits: @stop_bits },
+    glitch_limit: Int(@glitch_limit) % (sample_rate / (2 * @baud_rate) + 1),
+  }
+}
+
+// A short span can be nothing or about a bit, and a long one can be a whole frame.
+type ShortSpan = Int where 0 <= it <= 9
+type LongSpan = Int where 0 <= it <= 110
+type Span = short(ShortSpan) | long(LongSpan)
+
+fn Span.samples(self) -> Samples {
+  match self {
+    :short(samples) => samples
+    :long(samples) => samples
+  }
+}
+
+// The time that the line is high and then low, for each stretch.
+type Noise = List<(Span, Span)> where it.size <= 12
+
+// Returns the stretches, and where the last one ends.
+fn stretches_in(noise: Noise) -> (List<Stretch>, Samples) {
+  var stretches = List<Stretch>(), sample = 0
+  for (high, low) in noise {
+    stretches.push(Stretch { start: sample + high.samples(), length: low.samples() })
+    sample += high.samples() + low.samples()
+  }
+
+  (stretches, sample)
+}
+
+// The model below is slow, and calls none of the package's code.
+
+// Marks each stretch on a scale of half samples, where two that touch share a mark.
+fn model_line(stretches: [Stretch], end: Samples) -> List<Stretch> {
+  var is_marked = List.filled(2 * end + 2, false), line = List<Stretch>(), run = 0
+  for Stretch { start, length } in stretches {
+    for mark in 2 * start..=2 * (start + length) { is_marked[mark] = true }
+  }
+
+  for mark in 0..is_marked.size {
+    if run > 0 and not is_marked[mark] {
+      line.push(Stretch { start: (mark - run) / 2, length: run / 2 })
+    }
+
+    run = if is_marked[mark] { run + 1 } else { 0 }
+  }
+
+  line
+}
+
+// Gives every event as if the line stayed high after the end, and then drops the unfinished ones.
+fn model_reading(stretches: [Stretch], end: Samples, settings: Settings) -> Reading {
+  Settings { sample_rate, baud_rate, frame, glitch_limit } = settings
+  frame_time = counted_frame_time(settings)
+  line = model_line(stretches, end)
+  kept = line.filter(stretch => stretch.length > glitch_limit)
+  cut = line.filter(low => low.start + low.length == end).map(low => low.start)
+
+  var events = List<Event>(), unfinished = copy cut, stop_samples = List<Int>()
+  for Stretch { start, length } in kept {
+    if length >= frame_time {
+      events.push(Event { start, kind: :break(length) })
+      continue
+    }
+
+    if stop_samples.last() is some(stop_sample) and start <= stop_sample { continue }
+    if 2 * length * baud_rate <= sample_rate {
+      events.push(Event { start, kind: :false_start })
+      continue
+    }
+
+    samples = List.filled_by(
+      levels_of(0, frame).size,
+      bit => start + (2 * bit + 1) * sample_rate / (2 * baud_rate),
+    )
+    levels =
+      samples.map(sample => not kept.any(low => low.start <= sample < low.start + low.length))
+    var value = 0
+    for bit in reverse 1..=frame.data_bits {
+      value = 2 * value + if levels[bit] { 1 } else { 0 }
+    }
+
+    kind: EventKind = if levels.last() == false {
+      :framing_error(value)
+    } else if levels != levels_of(value, frame) {
+      :parity_error(value)
+    } else {
+      :good(value)
+    }
+
+    events.push(Event { start, kind })
+    stop_sample = samples[samples.size - 1]
+    stop_samples.push(stop_sample)
+    if stop_sample >= end or cut.any(from => stop_sample >= from) { unfinished.push(start) }
+  }
+
+  held_from = unfinished.min() else Int.max_value()
+  Reading {
+    frame_time,
+    events: events.filter(event => event.start < held_from),
+    held_back: line.filter(stretch => stretch.start >= held_from),
+  }
+}
+
+// Returns the parts of the stretches that lie in a buffer, as a tool would record them.
+fn buffer_of(stretches: [Stretch], from: Samples, end: Samples) -> List<Stretch> {
+  var buffer = List<Stretch>()
+  for stretch in stretches {
+    start = max(stretch.start, from)
+    length = min(stretch.start + stretch.length, end) - start
+    if length > 0 or (stretch.length == 0 and length == 0) {
+      buffer.push(Stretch { start, length })
+    }
+  }
+
+  buffer
+}
+
+test "noise is read as the model reads it, wherever the recording ends" (
+  port: SmallPort,
+  noise: Noise,
+) {
+  settings = port.settings()
+  (stretches, last_end) = stretches_in(noise)
+  ends = stretches.flat_map(low => [low.start, low.start + 1, low.start + low.length])
+  for end in ends + List.filled_by(12, n => last_end + n * n) {
+    buffer = buffer_of(stretches, 0, end)
+    expect read_frames(1, buffer, end, _ => settings) == model_reading(buffer, end, settings)
+  }
+}
+
+test "the break events are the joined stretches, not held back, that classify calls breaks" (
+  port: SmallPort,
+  noise: Noise,
+  idle: Span,
+) {
+  settings = port.settings()
+  (stretches, last_end) = stretches_in(noise)
+  end = last_end + idle.samples()
+  reading = read_frames(1, stretches, end, _ => settings)
+  breaks = model_line(stretches, end)
+    .filter(low => not reading.held_back.has(low))
+    .filter(low => classify(1, [low], _ => settings).verdicts == [:break])
+  expect reading.events.filter(event => event.kind is :break(_))
+    == breaks.map(low => Event { start: low.start, kind: :break(low.length) })
+}
+
+// Reads a recording in buffers with these ends, and returns all of their events as one reading.
+fn read_in_buffers(stretches: [Stretch], ends: [Int], settings: Settings) -> Reading {
+  var total = read_frames(1, [], 0, _ => settings), from: Samples = 0
+  for end in ends {
+    reading = read_frames(1, total.held_back + buffer_of(stretches, from, end), end, _ => settings)
+    total = Reading { ..reading, events: total.events + reading.events }
+    from = end
+  }
+
+  total
+}
+
+test "noise that's read in buffers of any size gives what it does whole" (
+  port: SmallPort,
+  noise: Noise,
+  idle: Span,
+  sizes: List<Span>,
+) {
+  settings = port.settings()
+  (stretches, last_end) = stretches_in(noise)
+  end = last_end + idle.samples()
+  whole = read_frames(1, stretches, end, _ => settings)
+  cuts = List.filled_by(sizes.size, n => sizes[..=n].sum(size => size.samples()))
+  expect read_in_buffers(stretches, cuts.filter(cut => cut <= end) + [end], settings) == whole
+  expect read_in_buffers(stretches, List.filled_by(end + 1, cut => cut), settings) == whole
+}
