@@ -436,3 +436,43 @@ test "noise that's read in buffers of any size gives what it does whole" (
   expect read_in_buffers(stretches, cuts.filter(cut => cut <= end) + [end], settings) == whole
   expect read_in_buffers(stretches, List.filled_by(end + 1, cut => cut), settings) == whole
 }
+
+// Expects that frames which are sent back to back are all good, and have these values.
+fn expect_read_as_sent(values: [Int], settings: Settings, percent: Int, phase: Phase) {
+  reading = read_frames(1, recording_of(values, settings, percent, phase), 1_000_000, _ => settings)
+  expect reading.events.map(event => event.kind) == values.map(value => EventKind.good(value))
+  expect reading.held_back == []
+}
+
+test "960 clean bytes on a console are all good" {
+  expect_read_as_sent(List.filled_by(960, n => n % 256), console, each(98, 100, 102), 0)
+}
+
+test "frames from a sender within 2% of the baud rate come back as they were sent" (
+  port: SmallPort,
+  first: u16,
+  second: u16,
+  phase: Phase,
+) {
+  values = [Int(first), 0, 0, Int(second), 511, 511].map(value => value % (1 << port.data_bits))
+  for percent in 98..=102 { expect_read_as_sent(values, port.settings(), percent, phase) }
+}
+
+test "so do the longest frames at the fewest samples a bit, wherever the samples fall" {
+  frame = FrameShape { data_bits: 9, parity: each(:even, :space), stop_bits: :one }
+  percent = each(98, 102)
+  for sample_rate in 400..=440 {
+    settings = Settings { sample_rate, baud_rate: 100, frame, glitch_limit: 2 }
+    for phase in 0..=99 by 3 {
+      expect_read_as_sent([0, 0, 341, 170, 511], settings, percent, phase)
+    }
+  }
+}
+
+// README.md warns of this.
+test "a recording that begins in mid-frame can be misread until the line goes idle" {
+  // The recording misses the first stretch of "Hi", which is then sent again after a pause.
+  again: List<(Samples, Samples)> = hi.map(((start, length)) => (start + 400, length))
+  expect events_of(hi[1..] + again)
+    == [(150, :good(42)), (250, :good(251)), (500, :good(72)), (600, :good(105))]
+}
