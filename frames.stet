@@ -30,13 +30,33 @@ pub fn read_frames<E>(
   end: Samples,
   lookup: readonly fn(Int) -> Settings? fails Refused | E,
 ) -> Reading fails Refused | E {
+  claim ask.calls.size == 1
+  claim before ask(asked, _) { asked == port }
+  claim succeeds == any ask(_, _) returned some(settings) {
+    is_readable(settings) and is_recording(stretches, end)
+  }
+
   settings = ask(port, lookup) else fail Refused { port, reason: :unknown_port }
+  read_with(port, stretches, end, settings)
+}
+
+fn read_with(port: Int, stretches: [Stretch], end: Samples, settings: Settings) -> Reading
+    fails Refused {
+  claim succeeds == (is_readable(settings) and is_recording(stretches, end))
+  claim if fails Refused(refusal) {
+    refusal.port == port and is_first_fault(refusal.reason, settings, stretches, end)
+  }
+
   receiver = Receiver.new(port, settings)
   receiver.read(join(port, stretches, end), end)
 }
 
 // A port's settings, once they're known to be fit for reading frames.
 type Receiver { settings: Settings, thresholds: Thresholds }
+  claim is_readable(@settings) and @thresholds.glitch_limit == @settings.glitch_limit
+  claim covers_frame(@settings, @thresholds.frame_time)
+  claim not covers_frame(@settings, @thresholds.frame_time - 1)
+  claim @thresholds.glitch_limit < @thresholds.frame_time
 
 fn Receiver.new(port: Int, settings: Settings) -> Receiver fails Refused {
   thresholds = thresholds_of(port, settings)
@@ -53,12 +73,32 @@ fn Receiver.new(port: Int, settings: Settings) -> Receiver fails Refused {
 }
 
 // Returns the longest stretch that's no longer than half a bit.
-fn Settings.half_bit(self) -> Samples { @sample_rate / @baud_rate / 2 }
+fn Settings.half_bit(self) -> Samples {
+  claim is_within_half_a_bit(self, result) and not is_within_half_a_bit(self, result + 1)
+
+  @sample_rate / @baud_rate / 2
+}
 
 // Returns the stretches with those that touch made one, or refuses the first that's out of place.
 fn join(port: Int, stretches: [Stretch], end: Samples) -> List<Stretch> fails Refused {
+  claim succeeds == is_recording(stretches, end)
+  claim if succeeds { result == joined(stretches) and is_line(result, end) }
+  claim if fails Refused(refusal) {
+    refusal.port == port and names_first_misplaced(refusal.reason, stretches, end)
+  }
+
   var line = List<Stretch>(), previous_end: Samples = 0
   for position, stretch in stretches {
+    invariant is_recording(stretches[..position], end)
+    invariant line == joined(stretches[..position]) and is_line(line, end) and line.size <= position
+    invariant if position == 0 {
+      previous_end == 0
+    } else {
+      line.size > 0
+        and previous_end == end_of(line[line.size - 1])
+        and previous_end == end_of(stretches[position - 1])
+    }
+
     if stretch.start < previous_end or stretch.length > end - stretch.start {
       fail Refused { port, reason: :misplaced_stretch(position) }
     }
@@ -77,6 +117,8 @@ fn join(port: Int, stretches: [Stretch], end: Samples) -> List<Stretch> fails Re
 
 // Reads a line, which is a recording's stretches once they're joined.
 fn Receiver.read(self, line: [Stretch], end: Samples) -> Reading {
+  proved require is_line(line, end)
+
   frame_time = @thresholds.frame_time
   stop_offset = @offset(@settings.frame.stop_bit())
 
@@ -108,6 +150,8 @@ fn Receiver.read(self, line: [Stretch], end: Samples) -> Reading {
 
 // Reads the frame that the line's first stretch opens.
 fn Receiver.read_frame(self, line: [Stretch]) -> EventKind {
+  proved require has_room_for_a_frame(@settings, line)
+
   frame = @settings.frame
   var value = 0, ones = 0
   for place in 0..frame.data_bits {
@@ -126,6 +170,8 @@ type Bit = Int where 0 <= it <= 1
 // Reads a bit of the frame that the line's first stretch opens. It looks no further than that bit,
 // so a recording's frames together cost only a few steps for each stretch.
 fn Receiver.read_bit(self, line: [Stretch], bit: Size) -> Bit {
+  proved require has_room_for_a_frame(@settings, line) and bit <= stop_bit_of(@settings.frame)
+
   sample = line[0].start + @offset(bit)
   for stretch in line {
     if stretch.start > sample { break }
@@ -137,11 +183,17 @@ fn Receiver.read_bit(self, line: [Stretch], bit: Size) -> Bit {
 
 // Returns how many samples after a frame's start this bit is read. The start bit is bit 0.
 fn Receiver.offset(self, bit: Size) -> Samples {
+  proved require bit <= stop_bit_of(@settings.frame)
+  claim result == offset_of(@settings, bit)
+  claim result <= offset_of(@settings, stop_bit_of(@settings.frame))
+
   Int(i128(2 * bit + 1) * @settings.sample_rate / (2 * i128(@settings.baud_rate)))
 }
 
 // Returns the number of the first stop bit.
 fn FrameShape.stop_bit(self) -> Size {
+  proved require @data_bits <= max_data_bits
+
   1 + @data_bits + if @parity is :no_parity { 0 } else { 1 }
 }
 
@@ -157,4 +209,8 @@ fn parity_bit(parity: Parity, ones: Size) -> Bit? {
 }
 
 // Returns the first sample after the stretch.
-fn Stretch.end(self) -> Samples { @start + @length }
+fn Stretch.end(self) -> Samples {
+  proved require end_of(self) <= Int.max_value()
+
+  @start + @length
+}

@@ -7,7 +7,7 @@ must be proved
 must not panic
 must terminate
 
-part frames
+part frames, frame_rules
 
 // A count of samples, or a sample's position in a recording.
 pub type Samples = Int where it >= 0
