@@ -1,5 +1,7 @@
 # lowline
-A Stet package that tells a deliberate break on a serial line from a corrupted byte or a noise spike. Give it a port number, the stretches in which that line sat low, and a lookup for the port's settings. It returns a verdict for each stretch, in order, and the frame time that it used.
+A Stet package that tells a deliberate break on a serial line from a corrupted byte or a noise spike. Give it a port number, the stretches in which that line sat low, and a lookup for the port's settings. It has two calls, and each also returns the frame time that it used:
+- `read_frames` reads the line as a receiver does, so use it to count errors on a line that carries data. See [Reading frames](#reading-frames).
+- `classify` returns a verdict for each stretch, in order, by its length alone.
 
 | A stretch's length in samples | Verdict |
 |-|-|
@@ -34,18 +36,72 @@ fn main() {
 }
 ```
 
-demo/main.stet is a longer example, which logs breaks, counts framing errors and handles refusals.
-
 - **The lookup** is a `readonly fn`, so it can read your settings, but one that changes them doesn't compile. It returns none for a port that it doesn't know. If it fails, with a type of your own or with `Refused`, `classify` fails in the same way.
 - **Settings.** Parity is `:no_parity`, `:even`, `:odd`, `:mark` or `:space`, and stop bits are `:one`, `:one_and_a_half` or `:two`. For a baud rate such as 134.5, multiply both rates by the same number.
 - **Ranges.** Rates and data bits are at least 1. Starts, lengths and glitch limits are at least 0. Building a `FrameShape`, a `Settings` or a `Stretch` from a number outside its range panics, so check one that you read with `Rate.of(n)`, `DataBits.of(n)` or `Samples.of(n)`.
 - **Refusals.** `classify` fails with `Refused { port, reason }`. The reason is `:unknown_port`, `:glitch_limit_too_high` if the limit isn't below the frame time, or `:frame_time_too_long` if an Int can't hold it.
 
-The package sees only lengths, so mind these things:
-- A good byte's low bits come back as framing errors. Leave out the stretches that your receiver decoded.
+`classify` sees only lengths, so mind these things:
+- A good byte's low bits come back as framing errors. To count real errors, use `read_frames`.
 - Take at least three samples a bit. With fewer, a good zero byte from a slow sender can look like a break. At 11,000 samples a second and 10,000 baud, 8N1, one that's sent 2% slow can touch 11 samples, which is the frame time. At one sample a bit or fewer, so can one that's sent on time. Near that rate, a fast sender's stop bit can also fall between two samples, and join two bytes into one stretch.
 - A longer frame leaves less room for a slow sender, and more samples don't always help. With parity and one stop bit, a zero byte that's sent 5% slow can look like a break with 11 data bits at three samples a bit, and with 17 even at a hundred.
 - Hold a break for at least the frame time that's reported. In the example above, a frame lasts 86.81 sample periods, and a line that's low for between 86 and 87 is recorded as either, depending on where the samples fall. So a break of exactly one frame can be missed, and a slightly shorter stretch can be taken for one.
+
+## Reading frames
+`read_frames` also takes the recording's *end*, which is the first sample not yet recorded. It returns the events in order of their starts, and holds back the stretches that the end may have cut. Put those in front of the next buffer's stretches, and let the sample numbers run on.
+
+```stet
+import serial/lowline { FrameShape, Samples, Settings, Stretch }
+
+const frame = FrameShape { data_bits: 8, parity: :no_parity, stop_bits: :one }
+const console = Settings { sample_rate: 1_000_000, baud_rate: 100_000, frame, glitch_limit: 3 }
+
+data Buffer { stretches: List<Stretch>, end: Samples }
+
+fn low(start: Samples, length: Samples) -> Stretch { Stretch { start, length } }
+
+fn main() {
+  // This is "Hi", and the first buffer ends partway through the "i".
+  buffers = [
+    Buffer {
+      stretches: [low(100, 40), low(150, 20), low(180, 10), low(200, 10), low(220, 10)],
+      end: 230,
+    },
+    Buffer { stretches: [low(230, 10), low(250, 10), low(280, 10)], end: 1000 },
+  ]
+
+  var held_back = List<Stretch>()
+  for buffer in buffers {
+    reading = lowline.read_frames(1, held_back + buffer.stretches, buffer.end, _ => console)
+    held_back = reading.held_back
+    for event in reading.events {
+      Console.print("{event.kind} at {event.start}")  // good(72) at 100, good(105) at 200
+    }
+  }
+}
+```
+
+demo/main.stet is a longer example, which logs breaks, counts errors and handles refusals.
+
+Stretches that touch are joined first. Then a glitch counts as high line, and gives no event. Each event has a start, and one of these kinds:
+
+| Kind | What it is |
+|-|-|
+| `:break(length)` | A stretch of the frame time or more, even one that begins inside a frame |
+| `:false_start` | A stretch outside any frame that's no longer than half a bit |
+| `:framing_error(value)` | A frame whose stop bit is low |
+| `:parity_error(value)` | Any other frame whose parity bit is wrong |
+| `:good(value)` | Any other frame |
+
+- **Frames.** A stretch that isn't a glitch or a break belongs to the latest frame if it starts at or before that frame's *stop sample*, where its first stop bit is read. Otherwise it opens a frame, or is a false start. The start bit is bit 0, and bit k is read (k + ½) × sample rate ÷ baud rate samples after the frame's start, rounded down. Low is 0, and the data bits come lowest first.
+- **Held back.** A stretch that reaches the end is unfinished. So is a frame whose stop sample isn't before the end, or is at or after an unfinished stretch's start. From the earliest unfinished start on, stretches give no event and are held back, joined, glitches included. So a break is only reported once the line has gone high again.
+- **Refusals.** The lookup, the ranges and the refusals above apply here too, and the end is at least 0. After those refusals, the first of these that applies is the reason:
+  - `:too_many_data_bits`, for more than 9
+  - `:too_few_samples_a_bit`, for fewer than four
+  - `:glitch_limit_over_half_a_bit`
+  - `:misplaced_stretch(position)`, for the first stretch, as given, that starts before the previous one ends or runs past the end. Positions count from 0, and include any held-back stretches that you put in front.
+
+**A recording that begins in mid-frame can be misread until the line goes idle.** A data bit is then taken for a start bit, which can give errors, or good frames with values that were never sent.
 
 ## What's proved
 For all settings and stretches:
@@ -67,9 +123,10 @@ The proofs about `classify` use the lookups in this repository: ones that can't 
 - **By the compiler:** a lookup can't change the settings. test/readonly_lookup.sh expects it to refuse one that edits a Map, one that edits a provider and one that writes a file.
 - **At run time:** a number's range, where your code builds the value. test/out_of_range.sh expects the panic for each field.
 - **Only tested:**
+  - The events that `read_frames` gives, and what it holds back.
   - A refusal's message.
   - That sampling good bytes gives no break, which tries what the two proofs about them assume. The simulated line has clean edges and a steady clock.
   - That a line held low for the reported frame time is recorded as a break, on that same line.
-  - The demo, and the example above, which test/readme_example.sh runs from a project that has added the package.
+  - The demo, and the examples above, which test/readme_example.sh runs from a project that has added the package.
 
 `stet prove --thorough` and `stet test --thorough --scripts` run all of these.
