@@ -79,6 +79,108 @@ pub spec fn offset_of(settings: Settings, bit: Int) -> Int {
   (2 * bit + 1) * settings.sample_rate / (2 * settings.baud_rate)
 }
 
+// Whether a stretch that isn't a glitch covers this sample.
+pub spec fn is_low(settings: Settings, line: [Stretch], sample: Int) -> Bool {
+  any i in 0..line.size {
+    line[i].length > settings.glitch_limit and line[i].start <= sample < end_of(line[i])
+  }
+}
+
+// This bit of the frame that has this start.
+pub spec fn bit_of(settings: Settings, line: [Stretch], start: Int, bit: Int) -> Int {
+  if is_low(settings, line, start + offset_of(settings, bit)) { 0 } else { 1 }
+}
+
+// The bits that follow a frame's start bit, up to and including its first stop bit.
+pub spec fn bits_of(settings: Settings, line: [Stretch], start: Int) -> [Int] {
+  claim result.size == stop_bit_of(settings.frame)
+  claim every i in 0..result.size { result[i] == bit_of(settings, line, start, i + 1) }
+
+  range_list(0, stop_bit_of(settings.frame)).map(i => bit_of(settings, line, start, i + 1))
+}
+
+// The number that these bits make, lowest first.
+pub spec fn value_of(bits: [Int]) -> Int {
+  claim 0 <= result < 1 << bits.size
+
+  last = bits.last() else return 0
+  value_of(bits[..bits.size - 1]) + if last == 0 { 0 } else { 1 << (bits.size - 1) }
+}
+
+// Whether any parity bit is right. These are the data and parity bits together.
+pub spec fn has_parity(bits: [Int], parity: Parity) -> Bool {
+  match parity {
+    :no_parity => true
+    :even => bits.sum() % 2 == 0
+    :odd => bits.sum() % 2 == 1
+    :mark => bits.last() == 1
+    :space => bits.last() == 0
+  }
+}
+
+// The kind of a frame whose bits after the start bit are these.
+pub spec fn kind_of(frame: FrameShape, bits: [Int]) -> EventKind {
+  require frame.data_bits <= 9, bits.size == stop_bit_of(frame)
+
+  value = value_of(bits[..frame.data_bits])
+  if bits[bits.size - 1] == 0 { return :framing_error(value) }
+  if has_parity(bits[..bits.size - 1], frame.parity) { :good(value) } else { :parity_error(value) }
+}
+
+// Whether a frame with this stop sample has to wait for the next buffer.
+pub spec fn is_unfinished(line: [Stretch], end: Int, stop_sample: Int) -> Bool {
+  stop_sample >= end
+    or any i in 0..line.size { end_of(line[i]) == end and line[i].start <= stop_sample }
+}
+
+pub spec data Due { events: List<Event>, held_back: List<Stretch> }
+
+pub spec fn preceded(due: Due, events: [Event]) -> Due {
+  Due { events: events + due.events, held_back: due.held_back }
+}
+
+// What's due for the line's stretches from this position on, given the latest frame's stop sample.
+pub spec fn due_from(
+  settings: Settings,
+  line: [Stretch],
+  end: Int,
+  at: Int,
+  stop_sample: Int,
+) -> Due {
+  require settings.frame.data_bits <= 9, 0 <= at <= line.size
+  decreases line.size - at
+
+  unfinished = Due { events: [], held_back: line[at..] }
+  if at == line.size or end_of(line[at]) == end { return unfinished }
+
+  Stretch { start, length } = line[at]
+  rest = due_from(settings, line, end, at + 1, stop_sample)
+  if length <= settings.glitch_limit { return rest }
+  if covers_frame(settings, length) {
+    return preceded(rest, [Event { start, kind: :break(length) }])
+  }
+
+  if start <= stop_sample { return rest }
+  if is_within_half_a_bit(settings, length) {
+    return preceded(rest, [Event { start, kind: :false_start }])
+  }
+
+  next_stop = start + offset_of(settings, stop_bit_of(settings.frame))
+  if is_unfinished(line, end, next_stop) { return unfinished }
+  kind = kind_of(settings.frame, bits_of(settings, line, start))
+  preceded(due_from(settings, line, end, at + 1, next_stop), [Event { start, kind }])
+}
+
+// Whether the reading has the least frame time that covers a frame, and just what's due for the
+// line.
+pub spec fn is_read_right(reading: Reading, line: [Stretch], end: Int, settings: Settings) -> Bool {
+  is_readable(settings)
+    and covers_frame(settings, reading.frame_time)
+    and not covers_frame(settings, reading.frame_time - 1)
+    and reading.events == due_from(settings, line, end, 0, -1).events
+    and reading.held_back == due_from(settings, line, end, 0, -1).held_back
+}
+
 // Whether an Int can hold every sample of the line, and of a frame that its first stretch opens.
 spec fn has_room_for_a_frame(settings: Settings, line: [Stretch]) -> Bool {
   line.size > 0

@@ -36,6 +36,12 @@ pub fn read_frames<E>(
     is_readable(settings) and is_recording(stretches, end)
   }
 
+  claim if succeeds {
+    any ask(_, _) returned some(settings) {
+      is_read_right(result, joined(stretches), end, settings)
+    }
+  }
+
   settings = ask(port, lookup) else fail Refused { port, reason: :unknown_port }
   read_with(port, stretches, end, settings)
 }
@@ -43,6 +49,7 @@ pub fn read_frames<E>(
 fn read_with(port: Int, stretches: [Stretch], end: Samples, settings: Settings) -> Reading
     fails Refused {
   claim succeeds == (is_readable(settings) and is_recording(stretches, end))
+  claim if succeeds { is_read_right(result, joined(stretches), end, settings) }
   claim if fails Refused(refusal) {
     refusal.port == port and is_first_fault(refusal.reason, settings, stretches, end)
   }
@@ -118,6 +125,7 @@ fn join(port: Int, stretches: [Stretch], end: Samples) -> List<Stretch> fails Re
 // Reads a line, which is a recording's stretches once they're joined.
 fn Receiver.read(self, line: [Stretch], end: Samples) -> Reading {
   proved require is_line(line, end)
+  claim is_read_right(result, line, end, @settings)
 
   frame_time = @thresholds.frame_time
   stop_offset = @offset(@settings.frame.stop_bit())
@@ -127,6 +135,10 @@ fn Receiver.read(self, line: [Stretch], end: Samples) -> Reading {
 
   var events = List<Event>(), stop_sample = -1
   for at, stretch in line {
+    invariant events.size <= at
+    invariant due_from(@settings, line, end, 0, -1)
+      == preceded(due_from(@settings, line, end, at, stop_sample), events)
+
     start = stretch.start
     if stretch.end() == end { return Reading { frame_time, events, held_back: line[at..] } }
 
@@ -138,6 +150,7 @@ fn Receiver.read(self, line: [Stretch], end: Samples) -> Reading {
     } else if stretch.length <= @settings.half_bit() {
       events.push(Event { start, kind: :false_start })
     } else if stop_offset < known_until - start {
+      proof earlier_stretches_are_not_read(@settings, line, at)
       events.push(Event { start, kind: @read_frame(line[at..]) })
       stop_sample = start + stop_offset
     } else {
@@ -151,10 +164,14 @@ fn Receiver.read(self, line: [Stretch], end: Samples) -> Reading {
 // Reads the frame that the line's first stretch opens.
 fn Receiver.read_frame(self, line: [Stretch]) -> EventKind {
   proved require has_room_for_a_frame(@settings, line)
+  claim result == kind_of(@settings.frame, bits_of(@settings, line, line[0].start))
 
+  spec bits = bits_of(@settings, line, line[0].start)
   frame = @settings.frame
   var value = 0, ones = 0
   for place in 0..frame.data_bits {
+    invariant value == value_of(bits[..place]) and ones == bits[..place].sum()
+
     bit = @read_bit(line, place + 1)
     value += bit << place
     ones += bit
@@ -171,6 +188,7 @@ type Bit = Int where 0 <= it <= 1
 // so a recording's frames together cost only a few steps for each stretch.
 fn Receiver.read_bit(self, line: [Stretch], bit: Size) -> Bit {
   proved require has_room_for_a_frame(@settings, line) and bit <= stop_bit_of(@settings.frame)
+  claim result == bit_of(@settings, line, line[0].start, bit)
 
   sample = line[0].start + @offset(bit)
   for stretch in line {

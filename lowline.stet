@@ -7,7 +7,7 @@ must be proved
 must not panic
 must terminate
 
-part frames, frame_rules
+part frames, frame_rules, proofs/reading
 
 // A count of samples, or a sample's position in a recording.
 pub type Samples = Int where it >= 0
