@@ -1,9 +1,10 @@
 // What the package promises, and the harms that must never happen, stated from the engineer's side.
 // This file is only here for its proofs, so users can't import it.
 import ./lowline {
-  DataBits, FrameShape, Rate, Refused, Samples, Settings, Stretch, classify, is_right, is_true_of,
-  is_usable,
+  DataBits, FrameShape, Rate, Refused, Samples, Settings, Stretch, classify, is_first_fault,
+  is_read_right, is_readable, is_recording, is_right, is_true_of, is_usable, joined, read_frames,
 }
+import ./proofs/breaks { break_of }
 
 must be proved
 
@@ -155,4 +156,95 @@ pub fn checked_numbers_never_panic(
   frame = FrameShape { data_bits, parity: :no_parity, stop_bits: :one }
   settings = Settings { sample_rate: rate, baud_rate: rate, frame, glitch_limit: samples }
   (settings, Stretch { start: samples, length: samples })
+}
+
+// The rest are about read_frames.
+
+// It never reads or refuses a recording by another port's settings, and a refusal names the fault.
+pub proof fn other_ports_never_matter_to_a_reading(
+  port: Int,
+  stretches: [Stretch],
+  end: Samples,
+  own: Settings?,
+  others: Settings?,
+) {
+  claim if read_frames(port, stretches, end, n => rack(n, port, own, others)) returns reading {
+    own is some(settings)
+      and is_recording(stretches, end)
+      and is_read_right(reading, joined(stretches), end, settings)
+  } else {
+    not (own is some(settings) and is_readable(settings) and is_recording(stretches, end))
+  }
+
+  claim if read_frames(port, stretches, end, n => rack(n, port, own, others)) fails Refused(
+    refusal
+  ) {
+    refusal.port == port
+      and if own is some(settings) {
+        is_first_fault(refusal.reason, settings, stretches, end)
+      } else {
+        refusal.reason is :unknown_port
+      }
+  }
+}
+
+// It asks the lookup once, about the named port, and the caller gets any failure unchanged.
+pub fn lookup_is_used_as_by_classify(
+  port: Int,
+  stretches: [Stretch],
+  end: Samples,
+  found: Settings?,
+  failure: Failure?,
+) -> Failure? {
+  claim answer_of.calls.size == 1
+  claim before answer_of(asked, _, _) { asked == port }
+  claim if failure is none { result is not some(:own(_)) } else { result == failure }
+
+  _ = read_frames(port, stretches, end, asked => answer_of(asked, found, failure)) catch caught {
+    return match caught {
+      LookupFailed { code } => :own(code)
+      Refused(refusal) => :refused(refusal)
+    }
+  }
+
+  none
+}
+
+// No two events are out of order, or have the same start.
+pub proof fn events_are_in_order(settings: Settings, stretches: [Stretch], end: Samples) {
+  claim if read_frames(0, stretches, end, _ => settings) returns reading {
+    every i in 1..reading.events.size { reading.events[i - 1].start < reading.events[i].start }
+  } by {
+    breaks.events_are_in_order(settings, joined(stretches), end, 0, -1)
+  }
+}
+
+// No break is lost or made up. The break events are exactly the joined stretches, before those that
+// are held back, that classify says are breaks.
+pub proof fn breaks_are_those_of_classify(
+  settings: Settings,
+  stretches: [Stretch],
+  line: [Stretch],
+  end: Samples,
+) {
+  require line == joined(stretches)
+
+  claim if read_frames(0, stretches, end, _ => settings) returns reading {
+    classify(0, line, _ => settings) returns report
+      and reading.held_back.size <= line.size
+      and reading.held_back == line[line.size - reading.held_back.size..]
+      and (every i in 0..line.size - reading.held_back.size {
+        if report.verdicts[i] is :break { reading.events.has(break_of(line[i])) }
+      })
+      and every event in reading.events {
+        if event.kind is :break(_) {
+          any i in 0..line.size - reading.held_back.size {
+            event == break_of(line[i]) and report.verdicts[i] is :break
+          }
+        }
+      }
+  } by {
+    breaks.held_back_is_a_tail(settings, line, end, 0, -1)
+    breaks.breaks_are_due(settings, line, end, 0, -1)
+  }
 }
