@@ -5,6 +5,8 @@ import ./lowline {
   is_read_right, is_readable, is_recording, is_right, is_true_of, is_usable, joined, read_frames,
 }
 import ./proofs/breaks { break_of }
+import ./proofs/buffers
+import ./proofs/joining { is_cut_into }
 
 must be proved
 
@@ -246,5 +248,31 @@ pub proof fn breaks_are_those_of_classify(
   } by {
     breaks.held_back_is_a_tail(settings, line, end, 0, -1)
     breaks.breaks_are_due(settings, line, end, 0, -1)
+  }
+}
+
+// Cutting a recording in two, anywhere, changes neither its events nor what's held back at its end.
+// That covers any number of buffers, since two then give just what one that's as long would.
+pub proof fn buffers_are_read_as_the_whole(
+  settings: Settings,
+  whole: [Stretch],
+  first: [Stretch],
+  second: [Stretch],
+  carried: [Stretch],
+  cut: Samples,
+  end: Samples,
+) {
+  require is_cut_into(whole, first, second), cut <= end, is_recording(second, end)
+  require every stretch in second { stretch.start >= cut }
+
+  claim if read_frames(0, whole, end, _ => settings) returns all
+      and read_frames(0, first, cut, _ => settings) returns a
+      and carried == a.held_back + second {
+    read_frames(0, carried, end, _ => settings) returns b
+      and a.events + b.events == all.events
+      and b.held_back == all.held_back
+  } by {
+    joining.joining_undoes_a_cut(whole, first, second)
+    buffers.two_buffers_are_as_one(settings, first, cut, second, end)
   }
 }

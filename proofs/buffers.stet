@@ -1,0 +1,179 @@
+// Why a recording that's read in two buffers gives what it does whole.
+import ../lowline {
+  Settings, Stretch, bits_of, due_from, end_of, is_line, is_low, is_readable, is_recording,
+  is_unfinished, joined, offset_of, preceded, stop_bit_of,
+}
+import ./breaks
+import ./joining
+
+// The stretches that are done with make no difference to the rest, and nor does a finished frame.
+proof fn the_past_is_forgotten(
+  settings: Settings,
+  done: [Stretch],
+  rest: [Stretch],
+  end: Int,
+  at: Int,
+  stop_sample: Int,
+  other_stop: Int,
+) {
+  require is_readable(settings), is_line(done + rest, end), 0 <= at <= rest.size
+  require at == rest.size
+    or stop_sample == other_stop
+    or max(stop_sample, other_stop) < rest[at].start
+  decreases rest.size - at
+  claim due_from(settings, done + rest, end, done.size + at, stop_sample)
+    == due_from(settings, rest, end, at, other_stop)
+
+  if at < rest.size {
+    spec line = done + rest
+    spec start = rest[at].start
+    spec next_stop = start + offset_of(settings, stop_bit_of(settings.frame))
+    prove every i in 0..rest.size { rest[i] == line[done.size + i] }
+    the_past_is_forgotten(settings, done, rest, end, at + 1, stop_sample, other_stop)
+    the_past_is_forgotten(settings, done, rest, end, at + 1, next_stop, next_stop)
+    prove bits_of(settings, line, start) == bits_of(settings, rest, start)
+    prove is_unfinished(line, end, next_stop) == is_unfinished(rest, end, next_stop)
+  }
+}
+
+// Whether the first buffer's line, up to where it's held back, begins the whole recording's.
+spec fn is_continued(line: [Stretch], cut: Int, kept: Int, rest: [Stretch], end: Int) -> Bool {
+  0 <= kept <= line.size
+    and cut <= end
+    and is_line(line, cut)
+    and is_line(line[..kept] + rest, end)
+    and if kept < line.size {
+      rest.size > 0 and rest[0].start == line[kept].start
+    } else {
+      rest.size == 0 or rest[0].start >= cut
+    }
+}
+
+spec fn held_from(line: [Stretch], cut: Int, kept: Int) -> Int {
+  if 0 <= kept < line.size { line[kept].start } else { cut }
+}
+
+// A stretch is only the first to be held back if the frame before it has stopped.
+proof fn finished_frames_stop_first(
+  settings: Settings,
+  line: [Stretch],
+  cut: Int,
+  at: Int,
+  stop_sample: Int,
+) {
+  require is_readable(settings), is_line(line, cut), 0 <= at <= line.size
+  require not is_unfinished(line, cut, stop_sample)
+  decreases line.size - at
+
+  spec kept = line.size - due_from(settings, line, cut, at, stop_sample).held_back.size
+
+  claim at <= kept and stop_sample < held_from(line, cut, kept)
+  claim every i in at..kept { end_of(line[i]) < cut }
+
+  if at < line.size {
+    spec next_stop = line[at].start + offset_of(settings, stop_bit_of(settings.frame))
+    finished_frames_stop_first(settings, line, cut, at + 1, stop_sample)
+    if not is_unfinished(line, cut, next_stop) {
+      finished_frames_stop_first(settings, line, cut, at + 1, next_stop)
+    }
+  }
+}
+
+proof fn a_finished_frame_is_read_alike(
+  settings: Settings,
+  line: [Stretch],
+  cut: Int,
+  kept: Int,
+  rest: [Stretch],
+  end: Int,
+  start: Int,
+) {
+  spec whole = line[..kept] + rest
+  spec stop_sample = start + offset_of(settings, stop_bit_of(settings.frame))
+
+  require is_continued(line, cut, kept, rest, end), stop_sample < held_from(line, cut, kept)
+  require every i in 0..kept { end_of(line[i]) < cut }
+
+  claim bits_of(settings, whole, start) == bits_of(settings, line, start)
+  claim not is_unfinished(whole, end, stop_sample)
+
+  prove every i in 0..kept { whole[i] == line[i] }
+  prove every i in kept..whole.size { whole[i].start > stop_sample }
+  prove every i in kept..line.size { line[i].start > stop_sample }
+  prove every bit in 0..=stop_bit_of(settings.frame) {
+    start + offset_of(settings, bit) <= stop_sample
+  }
+}
+
+proof fn reading_resumes(
+  settings: Settings,
+  line: [Stretch],
+  cut: Int,
+  kept: Int,
+  rest: [Stretch],
+  end: Int,
+  at: Int,
+  stop_sample: Int,
+) {
+  require is_readable(settings), is_continued(line, cut, kept, rest, end), 0 <= at <= kept
+  require not is_unfinished(line, cut, stop_sample)
+  require due_from(settings, line, cut, at, stop_sample).held_back.size == line.size - kept
+  require every i in 0..kept { end_of(line[i]) < cut }
+  decreases kept - at
+  claim due_from(settings, line[..kept] + rest, end, at, stop_sample) == preceded(
+    due_from(settings, rest, end, 0, -1),
+    due_from(settings, line, cut, at, stop_sample).events,
+  )
+
+  finished_frames_stop_first(settings, line, cut, at, stop_sample)
+  if at == kept {
+    the_past_is_forgotten(settings, line[..kept], rest, end, 0, stop_sample, -1)
+    if at < line.size {
+      finished_frames_stop_first(settings, line, cut, at + 1, stop_sample)
+      spec next_stop = line[at].start + offset_of(settings, stop_bit_of(settings.frame))
+      breaks.held_back_is_a_tail(settings, line, cut, at + 1, next_stop)
+    }
+  } else if opens_a_frame(settings, line[at], stop_sample) {
+    spec next_stop = line[at].start + offset_of(settings, stop_bit_of(settings.frame))
+    finished_frames_stop_first(settings, line, cut, at + 1, next_stop)
+    a_finished_frame_is_read_alike(settings, line, cut, kept, rest, end, line[at].start)
+    reading_resumes(settings, line, cut, kept, rest, end, at + 1, next_stop)
+  } else {
+    reading_resumes(settings, line, cut, kept, rest, end, at + 1, stop_sample)
+  }
+}
+
+spec fn opens_a_frame(settings: Settings, stretch: Stretch, stop_sample: Int) -> Bool {
+  stretch.length > settings.glitch_limit
+    and not lowline.covers_frame(settings, stretch.length)
+    and stretch.start > stop_sample
+    and not lowline.is_within_half_a_bit(settings, stretch.length)
+}
+
+pub proof fn two_buffers_are_as_one(
+  settings: Settings,
+  first: [Stretch],
+  cut: Int,
+  second: [Stretch],
+  end: Int,
+) {
+  require is_readable(settings), 0 <= cut <= end <= Int.max_value()
+  require is_recording(first, cut), is_recording(second, end)
+  require every stretch in second { stretch.start >= cut }
+
+  spec due = due_from(settings, joined(first), cut, 0, -1)
+
+  claim is_recording(due.held_back + second, end)
+  claim due_from(settings, joined(first + second), end, 0, -1)
+    == preceded(due_from(settings, joined(due.held_back + second), end, 0, -1), due.events)
+
+  spec line = joined(first)
+  spec kept = line.size - due.held_back.size
+  joining.joins_into_a_line(first, cut)
+  breaks.held_back_is_a_tail(settings, line, cut, 0, -1)
+  finished_frames_stop_first(settings, line, cut, 0, -1)
+  joining.joining_resumes(first, cut, kept, second)
+  joining.joins_into_a_line(first + second, end)
+  joining.joins_into_a_line(line[kept..] + second, end)
+  reading_resumes(settings, line, cut, kept, joined(line[kept..] + second), end, 0, -1)
+}
