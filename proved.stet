@@ -6,7 +6,9 @@ import ./lowline {
 }
 import ./proofs/breaks { break_of }
 import ./proofs/buffers
+import ./proofs/clean_frames { Sent, Traffic, is_as_sent, is_clean }
 import ./proofs/joining { is_cut_into }
+import ./proofs/sender { Timing }
 
 must be proved
 
@@ -275,4 +277,32 @@ pub proof fn buffers_are_read_as_the_whole(
     joining.joining_undoes_a_cut(whole, first, second)
     buffers.two_buffers_are_as_one(settings, first, cut, second, end)
   }
+}
+
+// On any port that's accepted, clean frames from a sender within 2% of the baud rate come back as
+// good, with the values that were sent and nothing else, however close together they are.
+pub proof fn clean_frames_come_back_as_sent(traffic: Traffic) {
+  require is_clean(traffic), traffic.end >= 0
+
+  claim read_frames(0, traffic.line, traffic.end, _ => traffic.settings) returns reading
+    and reading.held_back.size == 0
+    and reading.events.size == traffic.sent.size
+    and every n, event in reading.events { is_as_sent(event, traffic, n) }
+
+  joining.a_line_is_joined_already(traffic.line, traffic.end)
+  clean_frames.the_rest_is_read_as_sent(traffic, 0, 0, -1)
+}
+
+// That isn't true merely because no traffic is clean. This is two zero bytes, back to back and 2%
+// fast.
+pub proof fn some_traffic_is_clean() {
+  spec frame = FrameShape { data_bits: 8, parity: :no_parity, stop_bits: :one }
+
+  claim is_clean(Traffic {
+    settings: Settings { sample_rate: 4, baud_rate: 1, frame, glitch_limit: 2 },
+    timing: Timing { sample_ticks: 51, bit_ticks: 200 },
+    sent: [Sent { time: 0, value: 0 }, Sent { time: 2000, value: 0 }],
+    line: [Stretch { start: 0, length: 36 }, Stretch { start: 40, length: 35 }],
+    end: 100,
+  })
 }

@@ -1,0 +1,318 @@
+// Why clean frames come back as they were sent.
+import ../lowline {
+  Event, FrameShape, Settings, Stretch, bit_of, bits_of, covers_frame, due_from, end_of, is_line,
+  is_low, is_readable, is_unfinished, is_within_half_a_bit, offset_of, stop_bit_of,
+}
+import ./sender { Timing, edge, is_within_two_percent, sent_bits }
+
+pub data Sent { time: Int, value: Int }
+
+// Frames that were sent on a port, and what was recorded of them.
+pub data Traffic {
+  settings: Settings,
+  timing: Timing,
+  sent: List<Sent>,
+  line: List<Stretch>,
+  end: Int,
+}
+
+pub spec fn is_clean(traffic: Traffic) -> Bool {
+  is_readable(traffic.settings)
+    and is_within_two_percent(traffic.settings, traffic.timing)
+    and is_sent_in_turn(traffic)
+    and is_recorded(traffic)
+}
+
+// Whether the values fit their frames, and each frame, with one stop bit, is sent after the
+// recording begins and is over before the next frame and the recording's end.
+pub spec fn is_sent_in_turn(traffic: Traffic) -> Bool {
+  Traffic { settings, timing, sent, end, .. } = traffic
+  frame_ticks = (stop_bit_of(settings.frame) + 1) * timing.bit_ticks
+  every n in 0..sent.size {
+    0 <= sent[n].value < 1 << settings.frame.data_bits
+      and 0 <= sent[n].time
+      and sent[n].time + frame_ticks <= end * timing.sample_ticks
+      and every earlier in 0..n { sent[earlier].time + frame_ticks <= sent[n].time }
+  }
+}
+
+// Whether the stretches are just the runs of samples that were taken in low bits.
+pub spec fn is_recorded(traffic: Traffic) -> Bool {
+  is_line(traffic.line, traffic.end)
+    and (every stretch in traffic.line { stretch.length > 0 })
+    and every sample in 0..traffic.end {
+      is_covered(traffic.line, sample) == is_sent_low(traffic, sample)
+    }
+}
+
+pub spec fn is_covered(line: [Stretch], sample: Int) -> Bool {
+  opaque
+
+  any i in 0..line.size { line[i].start <= sample < end_of(line[i]) }
+}
+
+pub spec fn is_sent_low(traffic: Traffic, sample: Int) -> Bool {
+  opaque
+
+  any n in 0..traffic.sent.size {
+    any bit in 0..stop_bit(traffic) {
+      is_in_bit(traffic, n, bit, sample) and is_low_bit(traffic, n, bit)
+    }
+  }
+}
+
+pub spec fn is_low_bit(traffic: Traffic, n: Int, bit: Int) -> Bool {
+  require 0 <= n < traffic.sent.size, 0 <= bit <= stop_bit(traffic)
+
+  bit == 0 or sent_bits(traffic.settings.frame, traffic.sent[n].value)[bit - 1] == 0
+}
+
+pub spec fn is_in_bit(traffic: Traffic, n: Int, bit: Int, sample: Int) -> Bool {
+  require 0 <= n < traffic.sent.size
+
+  first_sample(traffic, n, bit) <= sample < first_sample(traffic, n, bit + 1)
+}
+
+pub spec fn first_sample(traffic: Traffic, n: Int, bit: Int) -> Int {
+  require 0 <= n < traffic.sent.size
+
+  edge(traffic.timing, traffic.sent[n].time, bit)
+}
+
+pub spec fn stop_bit(traffic: Traffic) -> Int { stop_bit_of(traffic.settings.frame) }
+
+// Whether the event is frame n, at its first sample, good and with the value that was sent.
+pub spec fn is_as_sent(event: Event, traffic: Traffic, n: Int) -> Bool {
+  require 0 <= n < traffic.sent.size
+
+  event.start == first_sample(traffic, n, 0)
+    and event.kind is :good(value)
+    and value == traffic.sent[n].value
+}
+
+proof fn bits_are_in_order(traffic: Traffic, n: Int, bit: Int, later: Int, later_bit: Int) {
+  require is_sent_in_turn(traffic), 0 <= n <= later < traffic.sent.size
+  require 0 <= bit <= stop_bit(traffic) + 1, 0 <= later_bit <= stop_bit(traffic) + 1
+  require n < later or bit <= later_bit
+  claim 0 <= first_sample(traffic, n, bit) <= first_sample(traffic, later, later_bit) <= traffic.end
+
+  spec ticks = traffic.timing.bit_ticks
+  prove 0 <= bit * ticks <= (stop_bit(traffic) + 1) * ticks
+  prove 0 <= later_bit * ticks <= (stop_bit(traffic) + 1) * ticks
+  sender.edges_are_in_order(
+    traffic.timing,
+    traffic.sent[n].time,
+    bit,
+    traffic.sent[later].time,
+    later_bit,
+  )
+}
+
+proof fn a_bit_is_recorded(traffic: Traffic, n: Int, bit: Int, sample: Int) {
+  require is_clean(traffic), 0 <= n < traffic.sent.size, 0 <= bit <= stop_bit(traffic)
+  require is_in_bit(traffic, n, bit, sample)
+  claim is_covered(traffic.line, sample) == is_low_bit(traffic, n, bit)
+
+  bits_are_in_order(traffic, n, bit, n, bit + 1)
+  prove every other in 0..traffic.sent.size {
+    every other_bit in 0..stop_bit(traffic) {
+      if is_in_bit(traffic, other, other_bit, sample) { other == n and other_bit == bit }
+    }
+  } by {
+    if other < n or (other == n and other_bit < bit) {
+      bits_are_in_order(traffic, other, other_bit + 1, n, bit)
+    } else if other > n or other_bit > bit {
+      bits_are_in_order(traffic, n, bit + 1, other, other_bit)
+    }
+  }
+
+  prove is_sent_low(traffic, sample) == is_low_bit(traffic, n, bit)
+}
+
+// Whether the stretch lies among frame n's bits before its stop bit, and is neither noise nor a
+// break.
+spec fn is_part_of(stretch: Stretch, traffic: Traffic, n: Int) -> Bool {
+  require 0 <= n < traffic.sent.size
+
+  first_sample(traffic, n, 0) <= stretch.start
+    and end_of(stretch) <= first_sample(traffic, n, stop_bit(traffic))
+    and stretch.length > traffic.settings.glitch_limit
+    and not is_within_half_a_bit(traffic.settings, stretch.length)
+    and not covers_frame(traffic.settings, stretch.length)
+}
+
+proof fn a_stretch_is_part_of_its_frame(traffic: Traffic, at: Int, n: Int, bit: Int) {
+  require is_clean(traffic), 0 <= at < traffic.line.size, 0 <= n < traffic.sent.size
+  require 0 <= bit < stop_bit(traffic), is_low_bit(traffic, n, bit)
+  require is_in_bit(traffic, n, bit, traffic.line[at].start)
+  claim is_part_of(traffic.line[at], traffic, n)
+
+  spec stretch = traffic.line[at]
+  spec time = traffic.sent[n].time
+  spec stop = stop_bit(traffic)
+  bits_are_in_order(traffic, n, 0, n, bit)
+  bits_are_in_order(traffic, n, bit + 1, n, stop)
+
+  // The samples on either side of it are high, so it has the whole of its first bit.
+  prove not is_covered(traffic.line, stretch.start - 1)
+    and not is_covered(traffic.line, end_of(stretch))
+  if is_in_bit(traffic, n, bit, stretch.start - 1) {
+    a_bit_is_recorded(traffic, n, bit, stretch.start - 1)
+  }
+
+  if is_in_bit(traffic, n, bit, end_of(stretch)) {
+    a_bit_is_recorded(traffic, n, bit, end_of(stretch))
+  }
+
+  sender.a_bit_is_no_false_start(traffic.settings, traffic.timing, time, bit, stretch.length)
+
+  // The stop bit is high, so it ends by then.
+  sender.each_bit_is_read_while_it_lasts(traffic.settings, traffic.timing, time, stop)
+  a_bit_is_recorded(traffic, n, stop, first_sample(traffic, n, stop))
+  prove end_of(stretch) <= first_sample(traffic, n, stop)
+  sender.low_bits_are_no_break(traffic.settings, traffic.timing, time, stretch.length)
+}
+
+proof fn every_stretch_has_a_frame(traffic: Traffic, at: Int) {
+  require is_clean(traffic), 0 <= at < traffic.line.size
+  claim any n in 0..traffic.sent.size { is_part_of(traffic.line[at], traffic, n) }
+  claim end_of(traffic.line[at]) < traffic.end
+
+  spec stretch = traffic.line[at]
+  prove is_covered(traffic.line, stretch.start)
+  prove is_sent_low(traffic, stretch.start)
+  prove every n in 0..traffic.sent.size {
+    every bit in 0..stop_bit(traffic) {
+      if is_in_bit(traffic, n, bit, stretch.start) and is_low_bit(traffic, n, bit) {
+        is_part_of(stretch, traffic, n) and end_of(stretch) < traffic.end
+      }
+    }
+  } by {
+    the_stop_sample_is_in_the_stop_bit(traffic, n)
+    a_stretch_is_part_of_its_frame(traffic, at, n, bit)
+  }
+}
+
+spec fn stop_sample_of(traffic: Traffic, n: Int) -> Int {
+  require 0 <= n < traffic.sent.size
+
+  first_sample(traffic, n, 0) + offset_of(traffic.settings, stop_bit(traffic))
+}
+
+proof fn the_stop_sample_is_in_the_stop_bit(traffic: Traffic, n: Int) {
+  require is_clean(traffic), 0 <= n < traffic.sent.size
+  claim first_sample(traffic, n, stop_bit(traffic)) <= stop_sample_of(traffic, n) < traffic.end
+  claim n + 1 == traffic.sent.size or stop_sample_of(traffic, n) < first_sample(traffic, n + 1, 0)
+
+  spec stop = stop_bit(traffic)
+  sender.each_bit_is_read_while_it_lasts(
+    traffic.settings,
+    traffic.timing,
+    traffic.sent[n].time,
+    stop,
+  )
+  bits_are_in_order(traffic, n, stop, n, stop + 1)
+  if n + 1 < traffic.sent.size { bits_are_in_order(traffic, n, stop + 1, n + 1, 0) }
+}
+
+proof fn a_frame_is_read_as_sent(traffic: Traffic, n: Int) {
+  require is_clean(traffic), 0 <= n < traffic.sent.size
+
+  spec settings = traffic.settings
+  spec start = first_sample(traffic, n, 0)
+
+  claim bits_of(settings, traffic.line, start) == sent_bits(settings.frame, traffic.sent[n].value)
+  claim not is_unfinished(traffic.line, traffic.end, stop_sample_of(traffic, n))
+
+  the_stop_sample_is_in_the_stop_bit(traffic, n)
+  prove every at in 0..traffic.line.size {
+    traffic.line[at].length > settings.glitch_limit and end_of(traffic.line[at]) < traffic.end
+  } by {
+    every_stretch_has_a_frame(traffic, at)
+  }
+
+  prove every i in 0..stop_bit(traffic) {
+    bit_of(settings, traffic.line, start, i + 1)
+      == sent_bits(settings.frame, traffic.sent[n].value)[i]
+  } by {
+    spec sample = start + offset_of(settings, i + 1)
+    sender.each_bit_is_read_while_it_lasts(settings, traffic.timing, traffic.sent[n].time, i + 1)
+    a_bit_is_recorded(traffic, n, i + 1, sample)
+    prove is_low(settings, traffic.line, sample) == is_covered(traffic.line, sample)
+  }
+}
+
+// Whether a reader that has got this far has read just the frames before frame n.
+pub spec fn awaits(traffic: Traffic, n: Int, at: Int, stop_sample: Int) -> Bool {
+  0 <= n <= traffic.sent.size
+    and 0 <= at <= traffic.line.size
+    and (n == 0 or first_sample(traffic, n - 1, stop_bit(traffic)) <= stop_sample)
+    and if n < traffic.sent.size {
+      stop_sample < first_sample(traffic, n, 0)
+        and (at == 0 or end_of(traffic.line[at - 1]) <= first_sample(traffic, n, 0))
+    }
+}
+
+// The next stretch is part of a frame that has been read, or else it opens the next frame.
+proof fn the_next_stretch_is_in_turn(traffic: Traffic, n: Int, at: Int, stop_sample: Int) {
+  require is_clean(traffic), awaits(traffic, n, at, stop_sample)
+  claim if at == traffic.line.size {
+    n == traffic.sent.size
+  } else if traffic.line[at].start <= stop_sample {
+    awaits(traffic, n, at + 1, stop_sample)
+  } else {
+    n < traffic.sent.size
+      and traffic.line[at].start == first_sample(traffic, n, 0)
+      and awaits(traffic, n + 1, at + 1, stop_sample_of(traffic, n))
+  }
+
+  if n < traffic.sent.size {
+    sender.each_bit_is_read_while_it_lasts(
+      traffic.settings,
+      traffic.timing,
+      traffic.sent[n].time,
+      0,
+    )
+    a_bit_is_recorded(traffic, n, 0, first_sample(traffic, n, 0))
+    the_stop_sample_is_in_the_stop_bit(traffic, n)
+    prove at < traffic.line.size and traffic.line[at].start <= first_sample(traffic, n, 0)
+  }
+
+  if at < traffic.line.size {
+    spec stretch = traffic.line[at]
+    every_stretch_has_a_frame(traffic, at)
+    prove every own in 0..traffic.sent.size {
+      if is_part_of(stretch, traffic, own) {
+        if own < n { end_of(stretch) <= stop_sample } else { own == n }
+      }
+    } by {
+      if own < n {
+        bits_are_in_order(traffic, own, stop_bit(traffic), n - 1, stop_bit(traffic))
+      }
+
+      if own > n { bits_are_in_order(traffic, n, 1, own, 0) }
+    }
+  }
+}
+
+pub proof fn the_rest_is_read_as_sent(traffic: Traffic, n: Int, at: Int, stop_sample: Int) {
+  require is_clean(traffic), awaits(traffic, n, at, stop_sample)
+  decreases traffic.line.size - at
+
+  spec due = due_from(traffic.settings, traffic.line, traffic.end, at, stop_sample)
+
+  claim due.held_back.size == 0 and due.events.size == traffic.sent.size - n
+  claim every i in 0..due.events.size { is_as_sent(due.events[i], traffic, n + i) }
+
+  the_next_stretch_is_in_turn(traffic, n, at, stop_sample)
+  if at < traffic.line.size {
+    every_stretch_has_a_frame(traffic, at)
+    if traffic.line[at].start <= stop_sample {
+      the_rest_is_read_as_sent(traffic, n, at + 1, stop_sample)
+    } else {
+      a_frame_is_read_as_sent(traffic, n)
+      sender.sent_bits_are_good(traffic.settings.frame, traffic.sent[n].value)
+      the_rest_is_read_as_sent(traffic, n + 1, at + 1, stop_sample_of(traffic, n))
+    }
+  }
+}
