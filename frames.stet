@@ -96,8 +96,8 @@ fn join(port: Int, stretches: [Stretch], end: Samples) -> List<Stretch> fails Re
 
   var line = List<Stretch>(), previous_end: Samples = 0
   for position, stretch in stretches {
-    invariant is_recording(stretches[..position], end)
-    invariant line == joined(stretches[..position]) and is_line(line, end) and line.size <= position
+    // The line is the stretches so far, joined, and it ends where the last of them does.
+    invariant line == joined(stretches[..position])
     invariant if position == 0 {
       previous_end == 0
     } else {

@@ -1,7 +1,7 @@
 // Why a recording that's read in two buffers gives what it does whole.
 import ../lowline {
-  Settings, Stretch, bits_of, due_from, end_of, is_line, is_low, is_readable, is_recording,
-  is_unfinished, joined, offset_of, preceded, stop_bit_of,
+  Settings, Stretch, bits_of, covers_frame, due_from, end_of, is_line, is_low, is_readable,
+  is_recording, is_unfinished, is_within_half_a_bit, joined, offset_of, preceded, stop_bit_of,
 }
 import ./breaks
 import ./joining
@@ -28,11 +28,9 @@ proof fn the_past_is_forgotten(
     spec line = done + rest
     spec start = rest[at].start
     spec next_stop = start + offset_of(settings, stop_bit_of(settings.frame))
-    prove every i in 0..rest.size { rest[i] == line[done.size + i] }
     the_past_is_forgotten(settings, done, rest, end, at + 1, stop_sample, other_stop)
     the_past_is_forgotten(settings, done, rest, end, at + 1, next_stop, next_stop)
     prove bits_of(settings, line, start) == bits_of(settings, rest, start)
-    prove is_unfinished(line, end, next_stop) == is_unfinished(rest, end, next_stop)
   }
 }
 
@@ -97,9 +95,6 @@ proof fn a_finished_frame_is_read_alike(
   claim bits_of(settings, whole, start) == bits_of(settings, line, start)
   claim not is_unfinished(whole, end, stop_sample)
 
-  prove every i in 0..kept { whole[i] == line[i] }
-  prove every i in kept..whole.size { whole[i].start > stop_sample }
-  prove every i in kept..line.size { line[i].start > stop_sample }
   prove every bit in 0..=stop_bit_of(settings.frame) {
     start + offset_of(settings, bit) <= stop_sample
   }
@@ -145,9 +140,9 @@ proof fn reading_resumes(
 
 spec fn opens_a_frame(settings: Settings, stretch: Stretch, stop_sample: Int) -> Bool {
   stretch.length > settings.glitch_limit
-    and not lowline.covers_frame(settings, stretch.length)
+    and not covers_frame(settings, stretch.length)
     and stretch.start > stop_sample
-    and not lowline.is_within_half_a_bit(settings, stretch.length)
+    and not is_within_half_a_bit(settings, stretch.length)
 }
 
 pub proof fn two_buffers_are_as_one(
@@ -173,7 +168,6 @@ pub proof fn two_buffers_are_as_one(
   breaks.held_back_is_a_tail(settings, line, cut, 0, -1)
   finished_frames_stop_first(settings, line, cut, 0, -1)
   joining.joining_resumes(first, cut, kept, second)
-  joining.joins_into_a_line(first + second, end)
   joining.joins_into_a_line(line[kept..] + second, end)
   reading_resumes(settings, line, cut, kept, joined(line[kept..] + second), end, 0, -1)
 }

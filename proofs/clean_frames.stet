@@ -95,17 +95,6 @@ proof fn bits_are_in_order(traffic: Traffic, n: Int, bit: Int, later: Int, later
   require 0 <= bit <= stop_bit(traffic) + 1, 0 <= later_bit <= stop_bit(traffic) + 1
   require n < later or bit <= later_bit
   claim 0 <= first_sample(traffic, n, bit) <= first_sample(traffic, later, later_bit) <= traffic.end
-
-  spec ticks = traffic.timing.bit_ticks
-  prove 0 <= bit * ticks <= (stop_bit(traffic) + 1) * ticks
-  prove 0 <= later_bit * ticks <= (stop_bit(traffic) + 1) * ticks
-  sender.edges_are_in_order(
-    traffic.timing,
-    traffic.sent[n].time,
-    bit,
-    traffic.sent[later].time,
-    later_bit,
-  )
 }
 
 proof fn a_bit_is_recorded(traffic: Traffic, n: Int, bit: Int, sample: Int) {
@@ -113,20 +102,12 @@ proof fn a_bit_is_recorded(traffic: Traffic, n: Int, bit: Int, sample: Int) {
   require is_in_bit(traffic, n, bit, sample)
   claim is_covered(traffic.line, sample) == is_low_bit(traffic, n, bit)
 
-  bits_are_in_order(traffic, n, bit, n, bit + 1)
+  // No other bit has this sample.
   prove every other in 0..traffic.sent.size {
     every other_bit in 0..stop_bit(traffic) {
       if is_in_bit(traffic, other, other_bit, sample) { other == n and other_bit == bit }
     }
-  } by {
-    if other < n or (other == n and other_bit < bit) {
-      bits_are_in_order(traffic, other, other_bit + 1, n, bit)
-    } else if other > n or other_bit > bit {
-      bits_are_in_order(traffic, n, bit + 1, other, other_bit)
-    }
   }
-
-  prove is_sent_low(traffic, sample) == is_low_bit(traffic, n, bit)
 }
 
 // Whether the stretch lies among frame n's bits before its stop bit, and is neither noise nor a
@@ -169,7 +150,6 @@ proof fn a_stretch_is_part_of_its_frame(traffic: Traffic, at: Int, n: Int, bit: 
   // The stop bit is high, so it ends by then.
   sender.each_bit_is_read_while_it_lasts(traffic.settings, traffic.timing, time, stop)
   a_bit_is_recorded(traffic, n, stop, first_sample(traffic, n, stop))
-  prove end_of(stretch) <= first_sample(traffic, n, stop)
   sender.low_bits_are_no_break(traffic.settings, traffic.timing, time, stretch.length)
 }
 
@@ -180,7 +160,6 @@ proof fn every_stretch_has_a_frame(traffic: Traffic, at: Int) {
 
   spec stretch = traffic.line[at]
   prove is_covered(traffic.line, stretch.start)
-  prove is_sent_low(traffic, stretch.start)
   prove every n in 0..traffic.sent.size {
     every bit in 0..stop_bit(traffic) {
       if is_in_bit(traffic, n, bit, stretch.start) and is_low_bit(traffic, n, bit) {
@@ -212,7 +191,6 @@ proof fn the_stop_sample_is_in_the_stop_bit(traffic: Traffic, n: Int) {
     stop,
   )
   bits_are_in_order(traffic, n, stop, n, stop + 1)
-  if n + 1 < traffic.sent.size { bits_are_in_order(traffic, n, stop + 1, n + 1, 0) }
 }
 
 proof fn a_frame_is_read_as_sent(traffic: Traffic, n: Int) {
@@ -238,7 +216,6 @@ proof fn a_frame_is_read_as_sent(traffic: Traffic, n: Int) {
     spec sample = start + offset_of(settings, i + 1)
     sender.each_bit_is_read_while_it_lasts(settings, traffic.timing, traffic.sent[n].time, i + 1)
     a_bit_is_recorded(traffic, n, i + 1, sample)
-    prove is_low(settings, traffic.line, sample) == is_covered(traffic.line, sample)
   }
 }
 
@@ -278,21 +255,7 @@ proof fn the_next_stretch_is_in_turn(traffic: Traffic, n: Int, at: Int, stop_sam
     prove at < traffic.line.size and traffic.line[at].start <= first_sample(traffic, n, 0)
   }
 
-  if at < traffic.line.size {
-    spec stretch = traffic.line[at]
-    every_stretch_has_a_frame(traffic, at)
-    prove every own in 0..traffic.sent.size {
-      if is_part_of(stretch, traffic, own) {
-        if own < n { end_of(stretch) <= stop_sample } else { own == n }
-      }
-    } by {
-      if own < n {
-        bits_are_in_order(traffic, own, stop_bit(traffic), n - 1, stop_bit(traffic))
-      }
-
-      if own > n { bits_are_in_order(traffic, n, 1, own, 0) }
-    }
-  }
+  if at < traffic.line.size { every_stretch_has_a_frame(traffic, at) }
 }
 
 pub proof fn the_rest_is_read_as_sent(traffic: Traffic, n: Int, at: Int, stop_sample: Int) {

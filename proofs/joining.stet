@@ -40,8 +40,6 @@ pub proof fn joining_resumes(first: [Stretch], cut: Int, kept: Int, second: [Str
   } else {
     spec fewer = second[..second.size - 1]
     joining_resumes(first, cut, kept, fewer)
-    prove (first + second)[..first.size + fewer.size] == first + fewer
-    prove (line[kept..] + second)[..line.size - kept + fewer.size] == line[kept..] + fewer
   }
 }
 
@@ -63,14 +61,7 @@ pub proof fn joining_undoes_a_cut(whole: [Stretch], first: [Stretch], second: [S
   decreases second.size
   claim joined(whole) == joined(first + second)
 
-  if whole != first + second {
-    if second.size == 1 {
-      prove (first + second)[..first.size] == first
-      prove whole[..whole.size - 1] == first[..first.size - 1]
-    } else {
-      spec fewer = second[..second.size - 1]
-      joining_undoes_a_cut(whole[..whole.size - 1], first, fewer)
-      prove (first + second)[..first.size + fewer.size] == first + fewer
-    }
+  if whole != first + second and second.size > 1 {
+    joining_undoes_a_cut(whole[..whole.size - 1], first, second[..second.size - 1])
   }
 }

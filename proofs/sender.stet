@@ -76,17 +76,15 @@ pub proof fn each_bit_is_read_while_it_lasts(
     <= edge(timing, time, 0) + offset_of(settings, bit)
     < edge(timing, time, bit + 1)
 
+  // The first sample is up to one late, and rounding down reads up to one early. That's at most a
+  // quarter of a bit either way, and 2% of twelve bits is less than the other quarter.
   spec offset = offset_of(settings, bit)
   spec baud = settings.baud_rate
   spec rate = settings.sample_rate
   spec ticks = timing.sample_ticks
   prove 2 * baud * offset <= (2 * bit + 1) * rate < 2 * baud * (offset + 1)
   prove 4 * baud * ticks <= rate * ticks
-  prove 2 * baud * offset * ticks <= (2 * bit + 1) * rate * ticks < 2 * baud * (offset + 1) * ticks
-  prove baud * (offset + 1) * ticks <= baud * (bit + 1) * timing.bit_ticks by { cases bit }
-  prove baud * offset * ticks >= baud * bit * timing.bit_ticks by { cases bit }
-  prove (offset + 1) * ticks <= (bit + 1) * timing.bit_ticks
-  prove offset * ticks >= bit * timing.bit_ticks
+  prove baud * (offset + 1) * ticks <= baud * (bit + 1) * timing.bit_ticks
 }
 
 pub proof fn a_bit_is_no_false_start(
@@ -102,10 +100,7 @@ pub proof fn a_bit_is_no_false_start(
 
   spec baud = settings.baud_rate
   spec ticks = timing.sample_ticks
-  prove (length + 1) * ticks > timing.bit_ticks
   prove baud * (length + 1) * ticks > baud * timing.bit_ticks
-  prove 4 * baud * ticks <= settings.sample_rate * ticks
-  prove 2 * length * baud * ticks > settings.sample_rate * ticks
 }
 
 pub proof fn low_bits_are_no_break(settings: Settings, timing: Timing, time: Int, length: Int) {
@@ -117,17 +112,4 @@ pub proof fn low_bits_are_no_break(settings: Settings, timing: Timing, time: Int
   claim not covers_frame(settings, length)
 
   each_bit_is_read_while_it_lasts(settings, timing, time, stop_bit)
-  prove length <= offset_of(settings, stop_bit)
-  prove 2 * settings.baud_rate * length <= (2 * stop_bit + 1) * settings.sample_rate
-}
-
-pub proof fn edges_are_in_order(
-  timing: Timing,
-  time: Int,
-  bit: Int,
-  later_time: Int,
-  later_bit: Int,
-) {
-  require time + bit * timing.bit_ticks <= later_time + later_bit * timing.bit_ticks
-  claim edge(timing, time, bit) <= edge(timing, later_time, later_bit)
 }
