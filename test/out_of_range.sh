@@ -38,3 +38,18 @@ panics_building FrameShape  1 1 0  0  0  0
 panics_building Settings    1 1 1 -1  0  0
 panics_building Stretch     1 1 1  0 -1  0
 panics_building Stretch     1 1 1  0  0 -1
+
+# A recording's end isn't a field, so it's checked at the call.
+cat > src/main.stet <<'STET'
+import serial/lowline
+
+fn main() {
+  end = Env.args()[0].to_int() else panic("the argument is a number")
+  _ = lowline.read_frames(1, [], end, _ => none) catch refusal { Console.print("{refusal}") }
+}
+STET
+stet build src/main.stet --dev -o read_frames
+
+[ "$(./read_frames 0)" = "port 1 has no settings" ] || fail "an end of 0 wasn't accepted"
+if ./read_frames -1 2> errors; then fail "an end of -1 was accepted"; fi
+grep -q 'Where at src/main.stet:5$' errors || fail "an end of -1 ended in another way: $(cat errors)"

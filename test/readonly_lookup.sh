@@ -4,7 +4,7 @@
 set -eu
 . test/support/user_project.sh
 
-# Writes a program that passes the lookup in $1 to classify.
+# Writes a program that passes the lookup in $1 to the call that's begun in $call.
 write_program() {
   cat > src/main.stet <<STET
 import io
@@ -38,7 +38,7 @@ fn main() {
   var ports = Map<Int, Settings>()
   ports[1] = console
   with Inventory = Rack { ports } {
-    Console.print("{lowline.classify(1, [], $1).frame_time}")
+    Console.print("{lowline.$call, $1).frame_time}")
   }
 }
 STET
@@ -63,11 +63,13 @@ $(cat errors)"
 
 echo console > rack.txt
 
-runs 'port => ports.get(port)'
-is_refused 'port => ports.swap_remove(port)' capture-edited
+for call in 'classify(1, []' 'read_frames(1, [], 0'; do
+  runs 'port => ports.get(port)'
+  is_refused 'port => ports.swap_remove(port)' capture-edited
 
-runs 'port => Inventory.get(port)'
-is_refused 'port => Inventory.remove(port)' effect-not-allowed
+  runs 'port => Inventory.get(port)'
+  is_refused 'port => Inventory.remove(port)' effect-not-allowed
 
-runs read_file
-is_refused write_file effect-not-allowed
+  runs read_file
+  is_refused write_file effect-not-allowed
+done
