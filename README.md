@@ -93,7 +93,7 @@ Stretches that touch are joined first. Then a glitch counts as high line, and gi
 | `:parity_error(value)` | Any other frame whose parity bit is wrong |
 | `:good(value)` | Any other frame |
 
-- **Frames.** A stretch that isn't a glitch or a break belongs to the latest frame if it starts at or before that frame's *stop sample*, where its first stop bit is read. Otherwise it opens a frame, or is a false start. The start bit is bit 0, and bit k is read (k + ½) × sample rate ÷ baud rate samples after the frame's start, rounded down. Low is 0, and the data bits come lowest first.
+- **Frames.** A stretch that isn't a glitch or a break belongs to the latest frame if it starts at or before that frame's *stop sample*, where its first stop bit is read. Otherwise it opens a frame, or is a false start. The start bit is bit 0, and bit k is read (k + ½) × sample rate ÷ baud rate samples after the frame's start, rounded down. Low is 0. The data bits come lowest first, then any parity bit. Even and odd count the ones in the data and parity bits together, mark is 1, and space is 0.
 - **Held back.** A stretch that reaches the end is unfinished. So is a frame whose stop sample isn't before the end, or is at or after an unfinished stretch's start. From the earliest unfinished start on, stretches give no event and are held back, joined, glitches included. So a break is only reported once the line has gone high again.
 - **Refusals.** The lookup, the ranges and the refusals above apply here too, and the end is at least 0. After those refusals, the first of these that applies is the reason:
   - `:too_many_data_bits`, for more than 9
@@ -104,7 +104,7 @@ Stretches that touch are joined first. Then a glitch counts as high line, and gi
 **A recording that begins in mid-frame can be misread until the line goes idle.** A data bit is then taken for a start bit, which can give errors, or good frames with values that were never sent.
 
 ## What's proved
-For all settings and stretches:
+Of `classify`, for all settings and stretches:
 - A stretch is a break exactly when its recorded length covers a whole frame, stop bits included, and a glitch exactly when it's no longer than the glitch limit. Each stretch gets one verdict, in order.
 - The frame time is the least whole number of samples that isn't shorter than the true duration.
 - The lookup is asked once, and only about the port that you named. The answer comes from the settings that it returned.
@@ -114,18 +114,29 @@ For all settings and stretches:
 - A good byte is never a break in these two cases. Both proofs assume that the recording catches each stop bit, so that a stretch comes from one byte, and that it adds at most one sample to a stretch.
   - The sender is no slower than the baud rate, and there's more than one sample for each bit that it sends.
   - The sender is at most 5% slow, there are at least three samples a bit, and a frame has at most 9 data bits.
+
+Of `read_frames`, for all settings, stretches and ends:
+- The events and the held-back stretches are those that the rules under Reading frames give, and the events are in order of their starts. The frame time is the same as `classify`'s.
+- On any port that it accepts, clean frames from a sender within 2% of the baud rate, recorded from an idle line, come back as good with exactly the values sent, even back to back. There are no other events. The proof takes the stretches to be exactly the runs of low samples, the sender's clock to be steady, and the recording to last through the last frame's first stop bit.
+- The break events are exactly those joined stretches, not held back, that `classify` says are breaks.
+- Reading a recording in two buffers, cut anywhere, gives the same events as reading it whole, and holds back the same stretches at its end. More buffers follow from that, one cut at a time, and are also tested.
+- The lookup is asked once, and only about the port that you named. The answer comes from the settings that it returned, and its failure reaches you as it is.
+- A call is refused exactly when one of the reasons applies. The refusal names your port and gives the first such reason, with the right position for a stretch.
+
+Of both:
 - The ranges are exactly those above. No settings or stretch holds a number outside them, and a number that passed its `of` check never makes building one panic.
 - The package's own code never overflows, panics or loops forever.
 
-The proofs about `classify` use the lookups in this repository: ones that can't fail, and ones that fail with an Int, a record or a `Refused`. They don't cover your lookup's own code, which may still panic, hang or return the wrong port's settings. They also assume that the lookup doesn't call `classify` itself. One that does is only tested.
+The proofs about the two calls use the lookups in this repository: ones that can't fail, and ones that fail with an Int, a record or a `Refused`. They don't cover your lookup's own code, which may still panic, hang or return the wrong port's settings. They also assume that the lookup doesn't call the package itself. One that calls `classify` is only tested. The proofs about `read_frames` are in terms of the definitions in frame_rules.stet, and their lemmas are in proofs/.
 
 ## What's checked in other ways
 - **By the compiler:** a lookup can't change the settings. test/readonly_lookup.sh expects it to refuse one that edits a Map, one that edits a provider and one that writes a file.
-- **At run time:** a number's range, where your code builds the value. test/out_of_range.sh expects the panic for each field.
+- **At run time:** a number's range, where your code builds the value. test/out_of_range.sh expects the panic for each field, and for a recording's end.
 - **Only tested:**
-  - The events that `read_frames` gives, and what it holds back.
+  - That the time `read_frames` takes grows in step with the number of stretches. test/large_recording.sh gives it seven kinds of recording, of two million stretches each, and only rules out growth that's much steeper.
+  - That frame_rules.stet says what it's meant to. `read_frames` is compared with a separate, slow model on generated noise, and reads frames from a simulated line.
   - A refusal's message.
-  - That sampling good bytes gives no break, which tries what the two proofs about them assume. The simulated line has clean edges and a steady clock.
+  - That sampling good bytes gives no break from `classify`, which tries what the two proofs about them assume. The simulated line has clean edges and a steady clock.
   - That a line held low for the reported frame time is recorded as a break, on that same line.
   - The demo, and the examples above, which test/readme_example.sh runs from a project that has added the package.
 
