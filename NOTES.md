@@ -1,10 +1,10 @@
 # Notes
 
 ## Open questions about the spec
-None.
+- Is it right to hold back a break that ends no more than the glitch limit before the recording's end? The ticket on noisy breaks doesn't mention buffers. But the next buffer may show that the high line was a spike, so reporting that break at once would break rules 11 and 13. It's treated like a stretch that reaches the end, so a frame that it begins in is held back with it.
 
 ## Rules that must always hold
-`read_frames` joins stretches that touch before it judges them, so for that call, rules 1 and 2 are about the joined stretches.
+`read_frames` joins stretches before it judges them: first those that touch, and then a break and each stretch that follows it after a spike. A spike is high line that lasts no longer than the glitch limit. So for that call, rules 1, 2 and 10 are about the joined stretches.
 
 1. A stretch is a break exactly when it covers a whole frame: the start bit, the data bits, any parity bit and the stop bits. One sample short is never a break.
 2. A stretch no longer than the port's glitch limit is always a glitch, and a longer one never is.
@@ -18,10 +18,12 @@ None.
 10. The break events of `read_frames` are exactly those joined stretches, not held back, that `classify` says are breaks.
 11. Reading a recording in buffers, cut anywhere, gives the same events as reading it whole.
 12. The time that `read_frames` takes grows in step with the number of stretches.
+13. Once the line has been low for a whole frame, spikes never make `read_frames` log that break twice.
+14. Spikes only matter after a break. Shorter stretches never add up to a break across one, and a recording with no break in it is read as if there were no rule on spikes.
 
 ## Other rules
 - `classify` judges each stretch alone, by its length. It doesn't join, sort or refuse stretches that touch, overlap or are out of order.
-- A stretch of length 0 is a glitch. To `read_frames` it still has a place: it can touch another stretch, be refused, or reach the end and be held back.
+- A stretch of length 0 is a glitch. To `read_frames` it still has a place: it can touch another stretch, be joined to a break and so move its end, be refused, or reach the end and be held back.
 - A port is refused if its frame time is more samples than an Int can hold.
 - A port with bad settings is refused even when there are no stretches.
 - A port that the lookup doesn't know is refused, and a failure of the lookup reaches the caller as it is.
