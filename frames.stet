@@ -55,7 +55,7 @@ fn read_with(port: Int, stretches: [Stretch], end: Samples, settings: Settings) 
   }
 
   receiver = Receiver.new(port, settings)
-  receiver.read(join(port, stretches, end), end)
+  receiver.read(receiver.join(port, stretches, end), end)
 }
 
 // A port's settings, once they're known to be fit for reading frames.
@@ -86,8 +86,10 @@ fn Settings.half_bit(self) -> Samples {
   @sample_rate / @baud_rate / 2
 }
 
-// Returns the stretches with those that touch made one, or refuses the first that's out of place.
-fn join(port: Int, stretches: [Stretch], end: Samples) -> List<Stretch> fails Refused {
+// Returns the stretches with each joined to the one before if that reaches it, or refuses the first
+// that's out of place.
+fn Receiver.join(self, port: Int, stretches: [Stretch], end: Samples) -> List<Stretch>
+    fails Refused {
   claim succeeds == is_recording(stretches, end)
   claim if succeeds { result == joined(stretches) and is_line(result, end) }
   claim if fails Refused(refusal) {
@@ -110,8 +112,8 @@ fn join(port: Int, stretches: [Stretch], end: Samples) -> List<Stretch> fails Re
       fail Refused { port, reason: :misplaced_stretch(position) }
     }
 
-    if position > 0 and stretch.start == previous_end {
-      line[line.size - 1].length += stretch.length
+    if line.last() is some(last) and @reaches(last, stretch.start) {
+      line[line.size - 1].length = stretch.end() - last.start
     } else {
       line.push(stretch)
     }
@@ -130,8 +132,8 @@ fn Receiver.read(self, line: [Stretch], end: Samples) -> Reading {
   frame_time = @thresholds.frame_time
   stop_offset = @offset(@settings.frame.stop_bit())
 
-  // A stretch that reaches the end may yet be a glitch or not, so the level is unknown from there.
-  known_until = if line.last() is some(last) and last.end() == end { last.start } else { end }
+  // A stretch that reaches the end may go on in the next buffer, so nothing is read from its start.
+  known_until = if line.last() is some(last) and @reaches(last, end) { last.start } else { end }
 
   var events = List<Event>(), stop_sample = -1
   for at, stretch in line {
@@ -140,7 +142,7 @@ fn Receiver.read(self, line: [Stretch], end: Samples) -> Reading {
       == preceded(due_from(@settings, line, end, at, stop_sample), events)
 
     start = stretch.start
-    if stretch.end() == end { return Reading { frame_time, events, held_back: line[at..] } }
+    if @reaches(stretch, end) { return Reading { frame_time, events, held_back: line[at..] } }
 
     verdict = @thresholds.verdict(stretch.length)
     if verdict is :break {
@@ -159,6 +161,15 @@ fn Receiver.read(self, line: [Stretch], end: Samples) -> Reading {
   }
 
   Reading { frame_time, events, held_back: [] }
+}
+
+// Whether the stretch may go on at this sample, because it ends there, or because it's a break and
+// the high line in between is no more than a spike.
+fn Receiver.reaches(self, stretch: Stretch, sample: Samples) -> Bool {
+  proved require end_of(stretch) <= sample
+
+  is_break = @thresholds.verdict(stretch.length) is :break
+  sample - stretch.end() <= if is_break { @thresholds.glitch_limit } else { 0 }
 }
 
 // Reads the frame that the line's first stretch opens.

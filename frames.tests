@@ -6,7 +6,8 @@ fn lows(pairs: [(Samples, Samples)]) -> List<Stretch> {
 }
 
 test "stretches that touch are joined, and the rest are left apart" {
-  expect join(1, lows([(0, 10), (10, 0), (10, 5), (16, 4), (20, 1), (30, 0)]), 30)
+  expect Receiver.new(1, ten_x)
+      .join(1, lows([(0, 10), (10, 0), (10, 5), (16, 4), (20, 1), (30, 0)]), 30)
     == lows([(0, 15), (16, 5), (30, 0)])
 }
 
@@ -20,7 +21,10 @@ test "the first stretch that starts too early or runs past the end is refused" {
     ([(Int.max_value(), Int.max_value())], 0),
   )
 
-  expect join(7, lows(pairs), 1000) fails Refused { port: 7, reason: :misplaced_stretch(position) }
+  expect Receiver.new(7, ten_x).join(7, lows(pairs), 1000) fails Refused {
+    port: 7,
+    reason: :misplaced_stretch(position),
+  }
 }
 
 fn reason_for(settings: Settings) -> Reason? {
@@ -158,6 +162,51 @@ test "stretches are joined before they're judged" {
   expect events_of([(0, 99), (99, 1)]) == [(0, :break(100))]
 }
 
+test "a 250 ms break with spikes in it is logged once" {
+  expect events_of([(0, 100_000), (100_001, 50), (100_052, 149_948)], 300_000, console)
+    == [(0, :break(250_000))]
+
+  forty_spikes: List<(Samples, Samples)> = List.filled_by(40, n => (n * 6000, 5999))
+  expect events_of(forty_spikes + [(240_000, 10_000)], 300_000, console) == [(0, :break(250_000))]
+}
+
+test "the longest spike is the glitch limit" {
+  expect events_of([(0, 100), (103, 100)]) == [(0, :break(203))]
+  expect events_of([(0, 100), (104, 100)]) == [(0, :break(100)), (104, :break(100))]
+  expect events_of([(0, 100), (101, 100)], 1000, Settings { ..ten_x, glitch_limit: 0 })
+    == [(0, :break(100)), (101, :break(100))]
+}
+
+test "a break takes in pieces of any length, and a glitch takes in none" {
+  expect events_of([(0, 100), (102, 2), (107, 20), (130, 1)]) == [(0, :break(131))]
+  expect events_of([(0, 100), (103, 0), (106, 10)]) == [(0, :break(116))]
+  expect events_of([(0, 100), (104, 2), (107, 20)]) == [(0, :break(100)), (107, :good(254))]
+}
+
+test "shorter stretches don't add up to a break, or join one that follows" {
+  expect events_of([(0, 99), (100, 99)]) == [(0, :framing_error(0)), (100, :framing_error(0))]
+  expect events_of([(0, 50), (51, 200), (252, 30)]) == [(0, :framing_error(0)), (51, :break(231))]
+}
+
+test "stretches that touch can make a break that takes in the next" {
+  expect events_of([(0, 60), (60, 40), (101, 9)]) == [(0, :break(110))]
+}
+
+test "a byte after a noisy break is good" {
+  expect events_of([(0, 100), (102, 50), (162, 40), (212, 20), (242, 10)])
+    == [(0, :break(152)), (162, :good(72))]
+}
+
+test "a refusal counts a noisy break's pieces, and classify still judges each alone" {
+  expect reading_of([(0, 100), (101, 10), (110, 5)]) fails Refused {
+    port: 1,
+    reason: :misplaced_stretch(2),
+  }
+
+  expect classify(1, lows([(0, 100), (103, 100), (205, 20)]), _ => ten_x).verdicts
+    == [:break, :break, :framing_error]
+}
+
 test "a stretch belongs to a frame up to its stop sample, and only the first stop bit is read" {
   stop_bits = each(StopBits.one, :two)
   settings = Settings { ..ten_x, frame: FrameShape { ..eight_n_one, stop_bits } }
@@ -188,6 +237,32 @@ test "so is a break" {
   expect is_all_held_back([(0, 500)], 500)
 }
 
+test "a break is held back until the line has been high for longer than the glitch limit" {
+  expect is_all_held_back([(0, 100)], each(100..=103))
+  expect events_of([(0, 100)], 104) == [(0, :break(100))]
+  expect events_of([(0, 100)], 101, Settings { ..ten_x, glitch_limit: 0 }) == [(0, :break(100))]
+}
+
+test "so a break that's cut in a spike is logged once, and is held back as one stretch" {
+  expect reading_of([(0, 100), (102, 2)], 107).held_back == lows([(0, 104)])
+  expect events_of([(0, 104), (107, 100)]) == [(0, :break(207))]
+}
+
+test "a frame that such a break begins in waits with it, and an earlier frame doesn't" {
+  expect is_all_held_back([(0, 10), (95, 100)], 198)
+  expect events_of([(0, 10), (95, 100)], 199) == [(0, :framing_error(255)), (95, :break(100))]
+  expect reading_of([(0, 10), (96, 100)], 199) == Reading {
+    frame_time: 100,
+    events: [Event { start: 0, kind: :good(255) }],
+    held_back: lows([(96, 100)]),
+  }
+}
+
+test "a shorter stretch doesn't wait like that" {
+  expect events_of([(0, 99)], 100) == [(0, :framing_error(0))]
+  expect events_of([(0, 5)], 6) == [(0, :false_start)]
+}
+
 test "a frame is finished once the level at its stop sample is known" {
   expect is_all_held_back([(0, 10)], 95)
   expect events_of([(0, 10)], 96) == [(0, :good(255))]
@@ -211,6 +286,8 @@ test "the end can be the largest Int" {
   }
 
   expect events_of([(most - 96, 10)], most) == [(most - 96, :good(255))]
+  expect is_all_held_back([(0, most - 1)], most)
+  expect reading_of([(0, 100), (103, most - 103)], most).held_back == lows([(0, most)])
 }
 
 test "the largest rates are read exactly" {
@@ -296,7 +373,7 @@ fn stretches_in(noise: Noise) -> (List<Stretch>, Samples) {
 // The model below is slow, and calls none of the package's code.
 
 // Marks each stretch on a scale of half samples, where two that touch share a mark.
-fn model_line(stretches: [Stretch], end: Samples) -> List<Stretch> {
+fn model_runs(stretches: [Stretch], end: Samples) -> List<Stretch> {
   var is_marked = List.filled(2 * end + 2, false), line = List<Stretch>(), run = 0
   for Stretch { start, length } in stretches {
     for mark in 2 * start..=2 * (start + length) { is_marked[mark] = true }
@@ -313,13 +390,32 @@ fn model_line(stretches: [Stretch], end: Samples) -> List<Stretch> {
   line
 }
 
+// Fills in a spike that follows a break, and starts again, until there's none left.
+fn model_line(stretches: [Stretch], end: Samples, settings: Settings) -> List<Stretch> {
+  runs = model_runs(stretches, end)
+  for i in 1..runs.size {
+    start = runs[i - 1].start + runs[i - 1].length
+    high = Stretch { start, length: runs[i].start - start }
+    if runs[i - 1].length >= counted_frame_time(settings) and high.length <= settings.glitch_limit {
+      return model_line(runs + [high], end, settings)
+    }
+  }
+
+  runs
+}
+
 // Gives every event as if the line stayed high after the end, and then drops the unfinished ones.
 fn model_reading(stretches: [Stretch], end: Samples, settings: Settings) -> Reading {
   Settings { sample_rate, baud_rate, frame, glitch_limit } = settings
   frame_time = counted_frame_time(settings)
-  line = model_line(stretches, end)
+  line = model_line(stretches, end, settings)
   kept = line.filter(stretch => stretch.length > glitch_limit)
-  cut = line.filter(low => low.start + low.length == end).map(low => low.start)
+  cut = line
+    .filter(low => {
+      high = end - (low.start + low.length)
+      high == 0 or (low.length >= frame_time and high <= glitch_limit)
+    })
+    .map(low => low.start)
 
   var events = List<Event>(), unfinished = copy cut, stop_samples = List<Int>()
   for Stretch { start, length } in kept {
@@ -403,7 +499,7 @@ test "the break events are the joined stretches, not held back, that classify ca
   (stretches, last_end) = stretches_in(noise)
   end = last_end + idle.samples()
   reading = read_frames(1, stretches, end, _ => settings)
-  breaks = model_line(stretches, end)
+  breaks = model_line(stretches, end, settings)
     .filter(low => not reading.held_back.has(low))
     .filter(low => classify(1, [low], _ => settings).verdicts == [:break])
   expect reading.events.filter(event => event.kind is :break(_))
