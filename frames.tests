@@ -533,6 +533,28 @@ test "noise that's read in buffers of any size gives what it does whole" (
   expect read_in_buffers(stretches, List.filled_by(end + 1, cut => cut), settings) == whole
 }
 
+test "a break with any spikes in it is logged once, whole or in buffers" (
+  port: SmallPort,
+  pieces: Noise,
+  size: Span,
+) {
+  settings = port.settings()
+  var last_end = counted_frame_time(settings)
+  var stretches = lows([(0, last_end)])
+  for (high, low) in pieces {
+    spike = high.samples() % (settings.glitch_limit + 1)
+    stretches.push(Stretch { start: last_end + spike, length: low.samples() })
+    last_end += spike + low.samples()
+  }
+
+  end = last_end + settings.glitch_limit + 1
+  step = each(end, 1, size.samples() + 1)
+  ends = List.filled_by(end.ceil_div(step), n => min((n + 1) * step, end))
+  reading = read_in_buffers(stretches, ends, settings)
+  expect reading.events == [Event { start: 0, kind: :break(last_end) }]
+  expect reading.held_back == []
+}
+
 // Expects that frames which are sent back to back are all good, and have these values.
 fn expect_read_as_sent(values: [Int], settings: Settings, percent: Int, phase: Phase) {
   reading = read_frames(1, recording_of(values, settings, percent, phase), 1_000_000, _ => settings)
