@@ -69,6 +69,48 @@ pub spec fn extended(line: [Stretch], next: Stretch) -> [Stretch] {
   }
 }
 
+// The stretches as they're judged. Those that touch are joined first, and then spikes are bridged.
+pub spec fn line_of(settings: Settings, stretches: [Stretch]) -> [Stretch] {
+  bridged(settings, joined(stretches))
+}
+
+// The runs of low samples, with each break joined to those that follow it after a spike.
+pub spec fn bridged(settings: Settings, runs: [Stretch]) -> [Stretch] {
+  next = runs.last() else return []
+  line = bridged(settings, runs[..runs.size - 1])
+  if line.last() is some(last) and is_spike(settings, last, next.start) {
+    stretched(line, next)
+  } else {
+    line + [next]
+  }
+}
+
+// Whether the stretch is a break, and high line from its end up to this sample is only a spike.
+pub spec fn is_spike(settings: Settings, stretch: Stretch, sample: Int) -> Bool {
+  covers_frame(settings, stretch.length) and sample - end_of(stretch) <= settings.glitch_limit
+}
+
+// The line, with its last stretch ending where the next does, if there can be such a stretch.
+pub spec fn stretched(line: [Stretch], next: Stretch) -> [Stretch] {
+  if line.last() is some(last) and last.start <= end_of(next) <= Int.max_value() {
+    line[..line.size - 1] + [Stretch { start: last.start, length: end_of(next) - last.start }]
+  } else {
+    line + [next]
+  }
+}
+
+// Whether a later stretch that starts at this sample would be joined to this one.
+pub spec fn reaches(settings: Settings, stretch: Stretch, sample: Int) -> Bool {
+  end_of(stretch) == sample or is_spike(settings, stretch, sample)
+}
+
+// Whether there's nothing left to join.
+pub spec fn is_apart(settings: Settings, line: [Stretch]) -> Bool {
+  every j in 0..line.size {
+    every i in 0..j { not reaches(settings, line[i], line[j].start) }
+  }
+}
+
 // The number of the first stop bit, where the start bit is bit 0.
 pub spec fn stop_bit_of(frame: FrameShape) -> Int {
   frame.data_bits + if frame.parity is :even | :odd | :mark | :space { 2 } else { 1 }
@@ -128,9 +170,10 @@ pub spec fn kind_of(frame: FrameShape, bits: [Int]) -> EventKind {
 }
 
 // Whether a frame with this stop sample has to wait for the next buffer.
-pub spec fn is_unfinished(line: [Stretch], end: Int, stop_sample: Int) -> Bool {
-  stop_sample >= end
-    or any i in 0..line.size { end_of(line[i]) == end and line[i].start <= stop_sample }
+pub spec fn is_unfinished(settings: Settings, line: [Stretch], end: Int, stop_sample: Int) -> Bool {
+  stop_sample >= end or any i in 0..line.size {
+    reaches(settings, line[i], end) and line[i].start <= stop_sample
+  }
 }
 
 pub spec data Due { events: List<Event>, held_back: List<Stretch> }
@@ -151,7 +194,7 @@ pub spec fn due_from(
   decreases line.size - at
 
   unfinished = Due { events: [], held_back: line[at..] }
-  if at == line.size or end_of(line[at]) == end { return unfinished }
+  if at == line.size or reaches(settings, line[at], end) { return unfinished }
 
   Stretch { start, length } = line[at]
   rest = due_from(settings, line, end, at + 1, stop_sample)
@@ -166,7 +209,7 @@ pub spec fn due_from(
   }
 
   next_stop = start + offset_of(settings, stop_bit_of(settings.frame))
-  if is_unfinished(line, end, next_stop) { return unfinished }
+  if is_unfinished(settings, line, end, next_stop) { return unfinished }
   kind = kind_of(settings.frame, bits_of(settings, line, start))
   preceded(due_from(settings, line, end, at + 1, next_stop), [Event { start, kind }])
 }

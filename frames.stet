@@ -38,7 +38,7 @@ pub fn read_frames<E>(
 
   claim if succeeds {
     any ask(_, _) returned some(settings) {
-      is_read_right(result, joined(stretches), end, settings)
+      is_read_right(result, line_of(settings, stretches), end, settings)
     }
   }
 
@@ -49,7 +49,10 @@ pub fn read_frames<E>(
 fn read_with(port: Int, stretches: [Stretch], end: Samples, settings: Settings) -> Reading
     fails Refused {
   claim succeeds == (is_readable(settings) and is_recording(stretches, end))
-  claim if succeeds { is_read_right(result, joined(stretches), end, settings) }
+  claim if succeeds {
+    is_read_right(result, line_of(settings, stretches), end, settings)
+  }
+
   claim if fails Refused(refusal) {
     refusal.port == port and is_first_fault(refusal.reason, settings, stretches, end)
   }
@@ -91,7 +94,10 @@ fn Settings.half_bit(self) -> Samples {
 fn Receiver.join(self, port: Int, stretches: [Stretch], end: Samples) -> List<Stretch>
     fails Refused {
   claim succeeds == is_recording(stretches, end)
-  claim if succeeds { result == joined(stretches) and is_line(result, end) }
+  claim if succeeds {
+    result == line_of(@settings, stretches) and is_line(result, end) and is_apart(@settings, result)
+  }
+
   claim if fails Refused(refusal) {
     refusal.port == port and names_first_misplaced(refusal.reason, stretches, end)
   }
@@ -99,7 +105,8 @@ fn Receiver.join(self, port: Int, stretches: [Stretch], end: Samples) -> List<St
   var line = List<Stretch>(), previous_end: Samples = 0
   for position, stretch in stretches {
     // The line is the stretches so far, joined, and it ends where the last of them does.
-    invariant line == joined(stretches[..position])
+    invariant line == line_of(@settings, stretches[..position])
+    invariant is_line(line, previous_end) and is_apart(@settings, line)
     invariant if position == 0 {
       previous_end == 0
     } else {
@@ -112,6 +119,7 @@ fn Receiver.join(self, port: Int, stretches: [Stretch], end: Samples) -> List<St
       fail Refused { port, reason: :misplaced_stretch(position) }
     }
 
+    proof one_pass_is_enough(@settings, stretches[..position + 1], end)
     if line.last() is some(last) and @reaches(last, stretch.start) {
       line[line.size - 1].length = stretch.end() - last.start
     } else {
@@ -126,7 +134,7 @@ fn Receiver.join(self, port: Int, stretches: [Stretch], end: Samples) -> List<St
 
 // Reads a line, which is a recording's stretches once they're joined.
 fn Receiver.read(self, line: [Stretch], end: Samples) -> Reading {
-  proved require is_line(line, end)
+  proved require is_line(line, end) and is_apart(@settings, line)
   claim is_read_right(result, line, end, @settings)
 
   frame_time = @thresholds.frame_time
@@ -142,7 +150,7 @@ fn Receiver.read(self, line: [Stretch], end: Samples) -> Reading {
       == preceded(due_from(@settings, line, end, at, stop_sample), events)
 
     start = stretch.start
-    if @reaches(stretch, end) { return Reading { frame_time, events, held_back: line[at..] } }
+    if start >= known_until { return Reading { frame_time, events, held_back: line[at..] } }
 
     verdict = @thresholds.verdict(stretch.length)
     if verdict is :break {
@@ -167,6 +175,7 @@ fn Receiver.read(self, line: [Stretch], end: Samples) -> Reading {
 // the high line in between is no more than a spike.
 fn Receiver.reaches(self, stretch: Stretch, sample: Samples) -> Bool {
   proved require end_of(stretch) <= sample
+  claim result == reaches(@settings, stretch, sample)
 
   is_break = @thresholds.verdict(stretch.length) is :break
   sample - stretch.end() <= if is_break { @thresholds.glitch_limit } else { 0 }

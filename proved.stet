@@ -2,7 +2,7 @@
 // This file is only here for its proofs, so users can't import it.
 import ./lowline {
   DataBits, FrameShape, Rate, Refused, Samples, Settings, Stretch, classify, is_first_fault,
-  is_read_right, is_readable, is_recording, is_right, is_true_of, is_usable, joined, read_frames,
+  is_read_right, is_readable, is_recording, is_right, is_true_of, is_usable, line_of, read_frames,
 }
 import ./proofs/breaks { break_of }
 import ./proofs/buffers
@@ -175,7 +175,7 @@ pub proof fn other_ports_never_matter_to_a_reading(
   claim if read_frames(port, stretches, end, n => rack(n, port, own, others)) returns reading {
     own is some(settings)
       and is_recording(stretches, end)
-      and is_read_right(reading, joined(stretches), end, settings)
+      and is_read_right(reading, line_of(settings, stretches), end, settings)
   } else {
     not (own is some(settings) and is_readable(settings) and is_recording(stretches, end))
   }
@@ -219,7 +219,8 @@ pub proof fn events_are_in_order(settings: Settings, stretches: [Stretch], end: 
   claim if read_frames(0, stretches, end, _ => settings) returns reading {
     every i in 1..reading.events.size { reading.events[i - 1].start < reading.events[i].start }
   } by {
-    breaks.events_are_in_order(settings, joined(stretches), end, 0, -1)
+    joining.a_recording_makes_a_line(settings, stretches, end)
+    breaks.events_are_in_order(settings, line_of(settings, stretches), end, 0, -1)
   }
 }
 
@@ -231,7 +232,7 @@ pub proof fn breaks_are_those_of_classify(
   line: [Stretch],
   end: Samples,
 ) {
-  require line == joined(stretches)
+  require line == line_of(settings, stretches)
 
   claim if read_frames(0, stretches, end, _ => settings) returns reading {
     classify(0, line, _ => settings) returns report
@@ -290,6 +291,8 @@ pub proof fn clean_frames_come_back_as_sent(traffic: Traffic) {
     and every n, event in reading.events { is_as_sent(event, traffic, n) }
 
   joining.a_line_is_joined_already(traffic.line, traffic.end)
+  clean_frames.the_stretches_stay_apart(traffic)
+  joining.a_line_is_bridged_already(traffic.settings, traffic.line)
   clean_frames.the_rest_is_read_as_sent(traffic, 0, 0, -1)
 }
 

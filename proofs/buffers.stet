@@ -1,7 +1,8 @@
 // Why a recording that's read in two buffers gives what it does whole.
 import ../lowline {
   Settings, Stretch, bits_of, covers_frame, due_from, end_of, is_line, is_low, is_readable,
-  is_recording, is_unfinished, is_within_half_a_bit, joined, offset_of, preceded, stop_bit_of,
+  is_recording, is_unfinished, is_within_half_a_bit, line_of, offset_of, preceded, reaches,
+  stop_bit_of,
 }
 import ./breaks
 import ./joining
@@ -60,18 +61,18 @@ proof fn finished_frames_stop_first(
   stop_sample: Int,
 ) {
   require is_readable(settings), is_line(line, cut), 0 <= at <= line.size
-  require not is_unfinished(line, cut, stop_sample)
+  require not is_unfinished(settings, line, cut, stop_sample)
   decreases line.size - at
 
   spec kept = line.size - due_from(settings, line, cut, at, stop_sample).held_back.size
 
   claim at <= kept and stop_sample < held_from(line, cut, kept)
-  claim every i in at..kept { end_of(line[i]) < cut }
+  claim every i in at..kept { not reaches(settings, line[i], cut) }
 
   if at < line.size {
     spec next_stop = line[at].start + offset_of(settings, stop_bit_of(settings.frame))
     finished_frames_stop_first(settings, line, cut, at + 1, stop_sample)
-    if not is_unfinished(line, cut, next_stop) {
+    if not is_unfinished(settings, line, cut, next_stop) {
       finished_frames_stop_first(settings, line, cut, at + 1, next_stop)
     }
   }
@@ -90,10 +91,10 @@ proof fn a_finished_frame_is_read_alike(
   spec stop_sample = start + offset_of(settings, stop_bit_of(settings.frame))
 
   require is_continued(line, cut, kept, rest, end), stop_sample < held_from(line, cut, kept)
-  require every i in 0..kept { end_of(line[i]) < cut }
+  require every i in 0..kept { not reaches(settings, line[i], cut) }
 
   claim bits_of(settings, whole, start) == bits_of(settings, line, start)
-  claim not is_unfinished(whole, end, stop_sample)
+  claim not is_unfinished(settings, whole, end, stop_sample)
 
   prove every bit in 0..=stop_bit_of(settings.frame) {
     start + offset_of(settings, bit) <= stop_sample
@@ -111,9 +112,9 @@ proof fn reading_resumes(
   stop_sample: Int,
 ) {
   require is_readable(settings), is_continued(line, cut, kept, rest, end), 0 <= at <= kept
-  require not is_unfinished(line, cut, stop_sample)
+  require not is_unfinished(settings, line, cut, stop_sample)
   require due_from(settings, line, cut, at, stop_sample).held_back.size == line.size - kept
-  require every i in 0..kept { end_of(line[i]) < cut }
+  require every i in 0..kept { not reaches(settings, line[i], cut) }
   decreases kept - at
   claim due_from(settings, line[..kept] + rest, end, at, stop_sample) == preceded(
     due_from(settings, rest, end, 0, -1),
@@ -156,18 +157,21 @@ pub proof fn two_buffers_are_as_one(
   require is_recording(first, cut), is_recording(second, end)
   require every stretch in second { stretch.start >= cut }
 
-  spec due = due_from(settings, joined(first), cut, 0, -1)
+  spec due = due_from(settings, line_of(settings, first), cut, 0, -1)
 
   claim is_recording(due.held_back + second, end)
-  claim due_from(settings, joined(first + second), end, 0, -1)
-    == preceded(due_from(settings, joined(due.held_back + second), end, 0, -1), due.events)
+  claim due_from(settings, line_of(settings, first + second), end, 0, -1) == preceded(
+    due_from(settings, line_of(settings, due.held_back + second), end, 0, -1),
+    due.events,
+  )
 
-  spec line = joined(first)
+  spec line = line_of(settings, first)
   spec kept = line.size - due.held_back.size
-  joining.joins_into_a_line(first, cut)
+  joining.a_recording_makes_a_line(settings, first, cut)
   breaks.held_back_is_a_tail(settings, line, cut, 0, -1)
   finished_frames_stop_first(settings, line, cut, 0, -1)
-  joining.joining_resumes(first, cut, kept, second)
-  joining.joins_into_a_line(line[kept..] + second, end)
-  reading_resumes(settings, line, cut, kept, joined(line[kept..] + second), end, 0, -1)
+  joining.joining_resumes(settings, first, cut, kept, second, end)
+  joining.a_recording_makes_a_line(settings, line[kept..] + second, end)
+  joining.a_recording_makes_a_line(settings, first + second, end)
+  reading_resumes(settings, line, cut, kept, line_of(settings, line[kept..] + second), end, 0, -1)
 }

@@ -1,7 +1,8 @@
 // Why clean frames come back as they were sent.
 import ../lowline {
-  Event, FrameShape, Settings, Stretch, bit_of, bits_of, covers_frame, due_from, end_of, is_line,
-  is_low, is_readable, is_unfinished, is_within_half_a_bit, offset_of, stop_bit_of,
+  Event, FrameShape, Settings, Stretch, bit_of, bits_of, covers_frame, due_from, end_of, is_apart,
+  is_line, is_low, is_readable, is_unfinished, is_within_half_a_bit, offset_of, reaches,
+  stop_bit_of,
 }
 import ./sender { Timing, edge, is_within_two_percent, sent_bits }
 
@@ -172,6 +173,18 @@ proof fn every_stretch_has_a_frame(traffic: Traffic, at: Int) {
   }
 }
 
+// None of the stretches is a break, so none takes in another.
+pub proof fn the_stretches_stay_apart(traffic: Traffic) {
+  require is_clean(traffic)
+  claim is_apart(traffic.settings, traffic.line)
+
+  prove every at in 0..traffic.line.size {
+    not covers_frame(traffic.settings, traffic.line[at].length)
+  } by {
+    every_stretch_has_a_frame(traffic, at)
+  }
+}
+
 spec fn stop_sample_of(traffic: Traffic, n: Int) -> Int {
   require 0 <= n < traffic.sent.size
 
@@ -200,11 +213,12 @@ proof fn a_frame_is_read_as_sent(traffic: Traffic, n: Int) {
   spec start = first_sample(traffic, n, 0)
 
   claim bits_of(settings, traffic.line, start) == sent_bits(settings.frame, traffic.sent[n].value)
-  claim not is_unfinished(traffic.line, traffic.end, stop_sample_of(traffic, n))
+  claim not is_unfinished(settings, traffic.line, traffic.end, stop_sample_of(traffic, n))
 
   the_stop_sample_is_in_the_stop_bit(traffic, n)
   prove every at in 0..traffic.line.size {
-    traffic.line[at].length > settings.glitch_limit and end_of(traffic.line[at]) < traffic.end
+    traffic.line[at].length > settings.glitch_limit
+      and not reaches(settings, traffic.line[at], traffic.end)
   } by {
     every_stretch_has_a_frame(traffic, at)
   }

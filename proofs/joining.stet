@@ -1,19 +1,7 @@
 // Facts about joining stretches.
-import ../lowline { Stretch, end_of, extended, is_line, is_recording, joined }
-
-pub proof fn joins_into_a_line(stretches: [Stretch], end: Int) {
-  require is_recording(stretches, end), end <= Int.max_value()
-  decreases stretches.size
-
-  spec line = joined(stretches)
-
-  claim is_line(line, end) and (line.size == 0) == (stretches.size == 0)
-  claim if stretches.size > 0 {
-    line[0].start == stretches[0].start
-      and end_of(line[line.size - 1]) == end_of(stretches[stretches.size - 1])
-  }
-
-  if stretches.size > 0 { joins_into_a_line(stretches[..stretches.size - 1], end) }
+import ../lowline {
+  Settings, Stretch, bridged, bridges_into_a_line, covers_frame, end_of, is_apart, is_line,
+  is_recording, joined, joins_into_a_line, line_of, one_pass_is_enough, reaches,
 }
 
 pub proof fn a_line_is_joined_already(line: [Stretch], end: Int) {
@@ -24,22 +12,56 @@ pub proof fn a_line_is_joined_already(line: [Stretch], end: Int) {
   if line.size > 0 { a_line_is_joined_already(line[..line.size - 1], end) }
 }
 
-// Later stretches can only change the last of a line, and only if they may touch it.
-pub proof fn joining_resumes(first: [Stretch], cut: Int, kept: Int, second: [Stretch]) {
-  spec line = joined(first)
+pub proof fn a_line_is_bridged_already(settings: Settings, line: [Stretch]) {
+  require is_apart(settings, line)
+  decreases line.size
+  claim bridged(settings, line) == line
 
-  require is_line(line, cut), 0 <= kept <= line.size
-  require kept < line.size or is_line(line, cut - 1)
+  if line.size > 0 { a_line_is_bridged_already(settings, line[..line.size - 1]) }
+}
+
+pub proof fn a_recording_makes_a_line(settings: Settings, stretches: [Stretch], end: Int) {
+  require is_recording(stretches, end), end <= Int.max_value()
+
+  spec line = line_of(settings, stretches)
+
+  claim is_line(line, end)
+    and is_apart(settings, line)
+    and (line.size == 0) == (stretches.size == 0)
+  claim if stretches.size > 0 { line[0].start == stretches[0].start }
+
+  joins_into_a_line(stretches, end)
+  bridges_into_a_line(settings, joined(stretches), end)
+}
+
+// Later stretches can only change the last of a line, and only if it reaches the cut.
+pub proof fn joining_resumes(
+  settings: Settings,
+  first: [Stretch],
+  cut: Int,
+  kept: Int,
+  second: [Stretch],
+  end: Int,
+) {
+  spec line = line_of(settings, first)
+
+  require is_recording(first, cut), is_recording(second, end), cut <= end <= Int.max_value()
+  require 0 <= kept <= line.size, every i in 0..kept { not reaches(settings, line[i], cut) }
   require every stretch in second { stretch.start >= cut }
   decreases second.size
 
-  claim joined(first + second) == line[..kept] + joined(line[kept..] + second)
+  claim line_of(settings, first + second) == line[..kept] + line_of(settings, line[kept..] + second)
 
+  a_recording_makes_a_line(settings, first, cut)
   if second.size == 0 {
     a_line_is_joined_already(line[kept..], cut)
+    a_line_is_bridged_already(settings, line[kept..])
   } else {
     spec fewer = second[..second.size - 1]
-    joining_resumes(first, cut, kept, fewer)
+    joining_resumes(settings, first, cut, kept, fewer, end)
+    one_pass_is_enough(settings, first + second, end)
+    one_pass_is_enough(settings, line[kept..] + second, end)
+    a_recording_makes_a_line(settings, line[kept..] + fewer, end)
   }
 }
 

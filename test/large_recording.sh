@@ -37,5 +37,6 @@ gives '2000000 events, 0 held back'  10        200 100  # Breaks
 gives '2000000 events, 0 held back'  10        200 5    # False starts
 gives '1 events, 0 held back'        10        200 2    # Glitches
 gives '1 events, 1 held back'        10        200 200  # Stretches that all touch
+gives '1 events, 1 held back'        10        200 199  # One break that's full of spikes
 gives '1 events, 0 held back'        2000000   9   2    # One frame that's full of glitches
 gives '0 events, 2000000 held back'  100000000 9   2    # The same, cut by the end
