@@ -1,14 +1,16 @@
 // What the package promises, and the harms that must never happen, stated from the engineer's side.
 // This file is only here for its proofs, so users can't import it.
 import ./lowline {
-  DataBits, FrameShape, Rate, Refused, Samples, Settings, Stretch, classify, is_first_fault,
-  is_read_right, is_readable, is_recording, is_right, is_true_of, is_usable, line_of, read_frames,
+  DataBits, FrameShape, Rate, Refused, Samples, Settings, Stretch, classify, covers_frame, end_of,
+  is_first_fault, is_read_right, is_readable, is_recording, is_right, is_true_of, is_usable, joined,
+  joins_into_a_line, line_of, read_frames,
 }
 import ./proofs/breaks { break_of }
 import ./proofs/buffers
 import ./proofs/clean_frames { Sent, Traffic, is_as_sent, is_clean }
 import ./proofs/joining { is_cut_into }
 import ./proofs/sender { Timing }
+import ./proofs/spikes { is_noisy_break, logs_all_of, logs_any_of, spans }
 
 must be proved
 
@@ -251,6 +253,66 @@ pub proof fn breaks_are_those_of_classify(
   } by {
     breaks.held_back_is_a_tail(settings, line, end, 0, -1)
     breaks.breaks_are_due(settings, line, end, 0, -1)
+  }
+}
+
+// Once the line has been low for a whole frame, spikes never make that break be logged twice, and
+// its later pieces give no events. It isn't lost either: all of it is logged, or else held back.
+pub proof fn noisy_break_is_logged_once(
+  settings: Settings,
+  stretches: [Stretch],
+  end: Samples,
+  first: Int,
+  last: Int,
+) {
+  spec runs = joined(stretches)
+
+  require is_noisy_break(settings, runs, first, last)
+
+  spec from = runs[first].start
+  spec to = end_of(runs[last])
+
+  claim if read_frames(0, stretches, end, _ => settings) returns reading {
+    (every i, a in reading.events {
+      every j, b in reading.events {
+        if logs_any_of(a, from, to) and logs_any_of(b, from, to) { i == j }
+      }
+    })
+      and (every event in reading.events { not (from < event.start <= to) })
+      and if any stretch in reading.held_back { spans(stretch, from, to) } {
+        every event in reading.events { not logs_any_of(event, from, to) }
+      } else {
+        any event in reading.events { logs_all_of(event, from, to) }
+      }
+  } by {
+    spec line = line_of(settings, stretches)
+    joins_into_a_line(stretches, end)
+    joining.a_recording_makes_a_line(settings, stretches, end)
+    spikes.a_noisy_break_is_one_stretch(settings, runs, end, first, last)
+    spikes.events_begin_with_stretches(settings, line, end, 0, -1)
+    spikes.breaks_never_overlap(settings, line, end, 0, -1)
+    breaks.held_back_is_a_tail(settings, line, end, 0, -1)
+    breaks.breaks_are_due(settings, line, end, 0, -1)
+  }
+}
+
+// Spikes never make a break of shorter stretches. Each begins with a whole frame of low line.
+pub proof fn break_begins_with_a_whole_frame(
+  settings: Settings,
+  stretches: [Stretch],
+  end: Samples,
+) {
+  claim if read_frames(0, stretches, end, _ => settings) returns reading {
+    every event in reading.events {
+      if event.kind is :break(_) {
+        any run in joined(stretches) {
+          run.start == event.start and covers_frame(settings, run.length)
+        }
+      }
+    }
+  } by {
+    spikes.a_break_begins_with_a_whole_frame(settings, joined(stretches))
+    breaks.breaks_are_due(settings, line_of(settings, stretches), end, 0, -1)
   }
 }
 

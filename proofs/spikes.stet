@@ -1,0 +1,98 @@
+// Why a noisy break is logged once, and spikes never make a break of shorter stretches.
+import ../lowline {
+  Event, Settings, Stretch, bridged, bridges_into_a_line, covers_frame, due_from, end_of, is_line,
+  is_readable,
+}
+
+// Whether the first of these runs of low samples lasts a whole frame, and only spikes part the
+// rest.
+pub spec fn is_noisy_break(settings: Settings, runs: [Stretch], first: Int, last: Int) -> Bool {
+  0 <= first <= last < runs.size
+    and covers_frame(settings, runs[first].length)
+    and every i in first..last { runs[i + 1].start - end_of(runs[i]) <= settings.glitch_limit }
+}
+
+pub spec fn spans(stretch: Stretch, from: Int, to: Int) -> Bool {
+  stretch.start <= from and to <= end_of(stretch)
+}
+
+pub spec fn logs_all_of(event: Event, from: Int, to: Int) -> Bool {
+  event.kind is :break(length) and event.start <= from and to <= event.start + length
+}
+
+pub spec fn logs_any_of(event: Event, from: Int, to: Int) -> Bool {
+  event.kind is :break(length) and event.start <= to and from <= event.start + length
+}
+
+pub proof fn a_noisy_break_is_one_stretch(
+  settings: Settings,
+  runs: [Stretch],
+  end: Int,
+  first: Int,
+  last: Int,
+) {
+  require is_line(runs, end), end <= Int.max_value(), is_noisy_break(settings, runs, first, last)
+  decreases runs.size
+
+  spec line = bridged(settings, runs)
+
+  claim any at in 0..line.size {
+    spans(line[at], runs[first].start, end_of(runs[last]))
+      and covers_frame(settings, line[at].length)
+  }
+
+  spec fewer = runs[..runs.size - 1]
+  bridges_into_a_line(settings, fewer, end)
+  if first < fewer.size {
+    a_noisy_break_is_one_stretch(settings, fewer, end, first, min(last, fewer.size - 1))
+  }
+}
+
+pub proof fn a_break_begins_with_a_whole_frame(settings: Settings, runs: [Stretch]) {
+  decreases runs.size
+  claim every stretch in bridged(settings, runs) {
+    if covers_frame(settings, stretch.length) {
+      any run in runs {
+        run.start == stretch.start and covers_frame(settings, run.length)
+      }
+    }
+  }
+
+  if runs.size > 0 {
+    a_break_begins_with_a_whole_frame(settings, runs[..runs.size - 1])
+  }
+}
+
+pub proof fn events_begin_with_stretches(
+  settings: Settings,
+  line: [Stretch],
+  end: Int,
+  at: Int,
+  stop_sample: Int,
+) {
+  require is_readable(settings), 0 <= at <= line.size
+  decreases line.size - at
+  claim every event in due_from(settings, line, end, at, stop_sample).events {
+    any i in at..line.size { event.start == line[i].start }
+  }
+}
+
+pub proof fn breaks_never_overlap(
+  settings: Settings,
+  line: [Stretch],
+  end: Int,
+  at: Int,
+  stop_sample: Int,
+) {
+  require is_readable(settings), is_line(line, end), 0 <= at <= line.size
+  decreases line.size - at
+
+  spec events = due_from(settings, line, end, at, stop_sample).events
+
+  claim every event in events { at < line.size and event.start >= line[at].start }
+  claim every j in 0..events.size {
+    every i in 0..j {
+      if events[i].kind is :break(length) { events[i].start + length < events[j].start }
+    }
+  }
+}
