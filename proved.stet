@@ -9,6 +9,7 @@ import ./proofs/breaks { break_of }
 import ./proofs/buffers
 import ./proofs/clean_frames { Sent, Traffic, is_as_sent, is_clean }
 import ./proofs/joining { is_cut_into }
+import ./proofs/no_breaks { frames_due_from, has_no_break }
 import ./proofs/sender { Timing }
 import ./proofs/spikes { is_noisy_break, logs_all_of, logs_any_of, spans }
 
@@ -313,6 +314,26 @@ pub proof fn break_begins_with_a_whole_frame(
   } by {
     spikes.a_break_begins_with_a_whole_frame(settings, joined(stretches))
     breaks.breaks_are_due(settings, line_of(settings, stretches), end, 0, -1)
+  }
+}
+
+// A recording with no break in it is read, and held back, as if there were no rule on spikes.
+pub proof fn spikes_only_matter_after_a_break(
+  settings: Settings,
+  stretches: [Stretch],
+  end: Samples,
+) {
+  spec runs = joined(stretches)
+
+  require has_no_break(settings, runs)
+
+  claim if read_frames(0, stretches, end, _ => settings) returns reading {
+    reading.events == frames_due_from(settings, runs, end, 0, -1).events
+      and reading.held_back == frames_due_from(settings, runs, end, 0, -1).held_back
+  } by {
+    joins_into_a_line(stretches, end)
+    joining.a_line_is_bridged_already(settings, runs)
+    no_breaks.only_frames_are_due(settings, runs, end, 0, -1)
   }
 }
 
