@@ -104,9 +104,9 @@ fn Receiver.join(self, port: Int, stretches: [Stretch], end: Samples) -> List<St
 
   var line = List<Stretch>(), previous_end: Samples = 0
   for position, stretch in stretches {
-    // The line is the stretches so far, joined, and it ends where the last of them does.
     invariant line == line_of(@settings, stretches[..position])
-    invariant is_line(line, previous_end) and is_apart(@settings, line)
+
+    // The line ends where the last of the stretches so far does.
     invariant if position == 0 {
       previous_end == 0
     } else {

@@ -222,7 +222,6 @@ pub proof fn events_are_in_order(settings: Settings, stretches: [Stretch], end: 
   claim if read_frames(0, stretches, end, _ => settings) returns reading {
     every i in 1..reading.events.size { reading.events[i - 1].start < reading.events[i].start }
   } by {
-    joining.a_recording_makes_a_line(settings, stretches, end)
     breaks.events_are_in_order(settings, line_of(settings, stretches), end, 0, -1)
   }
 }
@@ -288,7 +287,6 @@ pub proof fn noisy_break_is_logged_once(
   } by {
     spec line = line_of(settings, stretches)
     joins_into_a_line(stretches, end)
-    joining.a_recording_makes_a_line(settings, stretches, end)
     spikes.a_noisy_break_is_one_stretch(settings, runs, end, first, last)
     spikes.events_begin_with_stretches(settings, line, end, 0, -1)
     spikes.breaks_never_overlap(settings, line, end, 0, -1)

@@ -172,6 +172,5 @@ pub proof fn two_buffers_are_as_one(
   finished_frames_stop_first(settings, line, cut, 0, -1)
   joining.joining_resumes(settings, first, cut, kept, second, end)
   joining.a_recording_makes_a_line(settings, line[kept..] + second, end)
-  joining.a_recording_makes_a_line(settings, first + second, end)
   reading_resumes(settings, line, cut, kept, line_of(settings, line[kept..] + second), end, 0, -1)
 }

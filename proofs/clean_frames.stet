@@ -142,6 +142,7 @@ proof fn a_stretch_is_part_of_its_frame(traffic: Traffic, at: Int, n: Int, bit: 
     a_bit_is_recorded(traffic, n, bit, stretch.start - 1)
   }
 
+  // The same goes for the sample after it.
   if is_in_bit(traffic, n, bit, end_of(stretch)) {
     a_bit_is_recorded(traffic, n, bit, end_of(stretch))
   }

@@ -25,7 +25,6 @@ pub proof fn one_pass_is_enough(settings: Settings, stretches: [Stretch], end: I
   spec runs = joined(fewer)
   joins_into_a_line(fewer, end)
   bridges_into_a_line(settings, runs, end)
-  if runs.size > 0 { bridges_into_a_line(settings, runs[..runs.size - 1], end) }
 }
 
 pub proof fn bridges_into_a_line(settings: Settings, runs: [Stretch], end: Int) {
