@@ -83,7 +83,7 @@ fn main() {
 
 demo/main.stet is a longer example, which logs breaks, counts errors and handles refusals.
 
-Stretches that touch are joined first. Then a glitch counts as high line, and gives no event. Each event has a start, and one of these kinds:
+Stretches that touch are joined first, and then so are the pieces of a noisy break. Any glitch that's left counts as high line, and gives no event. Each event has a start, and one of these kinds:
 
 | Kind | What it is |
 |-|-|
@@ -93,8 +93,9 @@ Stretches that touch are joined first. Then a glitch counts as high line, and gi
 | `:parity_error(value)` | Any other frame whose parity bit is wrong |
 | `:good(value)` | Any other frame |
 
+- **Noisy breaks.** A *spike* is high line that lasts no longer than the glitch limit. A stretch that follows a break after a spike is joined to that break, whatever its length, and so is the next such stretch, and so on. That gives one break event, with the first piece's start and a length that includes the spikes. Only a stretch that has already been low for a whole frame takes in others, so shorter ones never add up to a break across a spike. With a glitch limit of 0, there are no spikes.
 - **Frames.** A stretch that isn't a glitch or a break belongs to the latest frame if it starts at or before that frame's *stop sample*, where its first stop bit is read. Otherwise it opens a frame, or is a false start. The start bit is bit 0, and bit k is read (k + ½) × sample rate ÷ baud rate samples after the frame's start, rounded down. Low is 0. The data bits come lowest first, then any parity bit. Even and odd count the ones in the data and parity bits together, mark is 1, and space is 0.
-- **Held back.** A stretch that reaches the end is unfinished. So is a frame whose stop sample isn't before the end, or is at or after an unfinished stretch's start. From the earliest unfinished start on, stretches give no event and are held back, joined, glitches included. So a break is only reported once the line has gone high again.
+- **Held back.** A stretch that reaches the end is unfinished. So is a break that ends no more than the glitch limit before it, since the high line may be a spike. So is a frame whose stop sample isn't before the end, or is at or after an unfinished stretch's start. From the earliest unfinished start on, stretches give no event and are held back, joined, glitches included. So a break is only reported once the line has been high again for longer than the glitch limit.
 - **Refusals.** The lookup, the ranges and the refusals above apply here too, and the end is at least 0. After those refusals, the first of these that applies is the reason:
   - `:too_many_data_bits`, for more than 9
   - `:too_few_samples_a_bit`, for fewer than four
@@ -118,7 +119,10 @@ Of `classify`, for all settings and stretches:
 Of `read_frames`, for all settings, stretches and ends:
 - The events and the held-back stretches are those that the rules under Reading frames give, and the events are in order of their starts. The frame time is the same as `classify`'s.
 - On any port that it accepts, clean frames from a sender within 2% of the baud rate, recorded from an idle line, come back as good with exactly the values sent, even back to back. There are no other events. The proof takes the stretches to be exactly the runs of low samples, the sender's clock to be steady, and the recording to last through the last frame's first stop bit.
-- The break events are exactly those joined stretches, not held back, that `classify` says are breaks.
+- The break events are exactly those joined stretches, not held back, that `classify` says are breaks. A noisy break is one joined stretch.
+- Once the line has been low for a whole frame, spikes never make that break be logged twice, and its later pieces give no events. All of it is in one break event, or else all of it is held back.
+- Every break event begins with a whole frame of low line, with no spike in it.
+- A recording with no break in it is read, and held back, as if there were no rule on spikes.
 - Reading a recording in two buffers, cut anywhere, gives the same events as reading it whole, and holds back the same stretches at its end. More buffers follow from that, one cut at a time, and are also tested.
 - The lookup is asked once, and only about the port that you named. The answer comes from the settings that it returned, and its failure reaches you as it is.
 - A call is refused exactly when one of the reasons applies. The refusal names your port and gives the first such reason, with the right position for a stretch.
@@ -127,13 +131,13 @@ Of both:
 - The ranges are exactly those above. No settings or stretch holds a number outside them, and a number that passed its `of` check never makes building one panic.
 - The package's own code never overflows, panics or loops forever.
 
-The proofs about the two calls use the lookups in this repository: ones that can't fail, and ones that fail with an Int, a record or a `Refused`. They don't cover your lookup's own code, which may still panic, hang or return the wrong port's settings. They also assume that the lookup doesn't call the package itself. One that calls `classify` is only tested. The proofs about `read_frames` are in terms of the definitions in frame_rules.stet, and their lemmas are in proofs/.
+The proofs about the two calls use the lookups in this repository: ones that can't fail, and ones that fail with an Int, a record or a `Refused`. They don't cover your lookup's own code, which may still panic, hang or return the wrong port's settings. They also assume that the lookup doesn't call the package itself. One that calls `classify` is only tested. The proofs about `read_frames` are in terms of the definitions in frame_rules.stet and proofs/, where their lemmas are too.
 
 ## What's checked in other ways
 - **By the compiler:** a lookup can't change the settings. test/readonly_lookup.sh expects it to refuse one that edits a Map, one that edits a provider and one that writes a file.
 - **At run time:** a number's range, where your code builds the value. test/out_of_range.sh expects the panic for each field, and for a recording's end.
 - **Only tested:**
-  - That the time `read_frames` takes grows in step with the number of stretches. test/large_recording.sh gives it seven kinds of recording, of two million stretches each, and only rules out growth that's much steeper.
+  - That the time `read_frames` takes grows in step with the number of stretches. test/large_recording.sh gives it eight kinds of recording, of two million stretches each, and only rules out growth that's much steeper.
   - That frame_rules.stet says what it's meant to. `read_frames` is compared with a separate, slow model on generated noise, and reads frames from a simulated line.
   - A refusal's message.
   - That sampling good bytes gives no break from `classify`, which tries what the two proofs about them assume. The simulated line has clean edges and a steady clock.
