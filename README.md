@@ -107,38 +107,37 @@ Stretches that touch are joined first, and then so are the pieces of a noisy bre
 ## What's proved
 Of `classify`, for all settings and stretches:
 - A stretch is a break exactly when its recorded length covers a whole frame, stop bits included, and a glitch exactly when it's no longer than the glitch limit. Each stretch gets one verdict, in order.
-- The frame time is the least whole number of samples that isn't shorter than the true duration.
-- The lookup is asked once, and only about the port that you named. The answer comes from the settings that it returned.
-- A call succeeds exactly when the lookup returns settings whose glitch limit is below their frame time, and that time fits in an Int.
-- A refusal by the package names the port that you asked for, and its reason and numbers are true of that port's settings. A failure of the lookup reaches you as it is, even if it's a `Refused` that names another port.
 - If a stretch is a break, so is any longer one with the same settings.
-- A good byte is never a break in these two cases. Both proofs assume that the recording catches each stop bit, so that a stretch comes from one byte, and that it adds at most one sample to a stretch.
+- A call succeeds exactly when the lookup returns settings whose glitch limit is below their frame time, and that time fits in an Int.
+- A good byte is never a break in either of the two cases below. Both assume that the recording catches each stop bit, and makes a stretch at most one sample longer than it really was.
   - The sender is no slower than the baud rate, and there's more than one sample for each bit that it sends.
   - The sender is at most 5% slow, there are at least three samples a bit, and a frame has at most 9 data bits.
 
 Of `read_frames`, for all settings, stretches and ends:
-- The events and the held-back stretches are those that the rules under Reading frames give, and the events are in order of their starts. The frame time is the same as `classify`'s.
-- On any port that it accepts, clean frames from a sender within 2% of the baud rate, recorded from an idle line, come back as good with exactly the values sent, even back to back. There are no other events. The proof takes the stretches to be exactly the runs of low samples, the sender's clock to be steady, and the recording to last through the last frame's first stop bit.
-- The break events are exactly those joined stretches, not held back, that `classify` says are breaks. A noisy break is one joined stretch.
+- The events and the held-back stretches follow the rules in frame_rules.stet, and the events are in order of their starts. That those rules match [Reading frames](#reading-frames) is only tested.
+- On any port that it accepts, clean frames from a sender within 2% of the baud rate come back as good with exactly the values sent, even back to back, and there are no other events. This assumes that the sender's clock is steady, and that the recording begins on an idle line, has nothing but those frames in it, and lasts through the last frame's first stop bit. So it doesn't cover bytes in a recording that also has noise or a break.
+- Once the stretches are joined, each that `classify` would call a break gives a break event, unless it's held back. Nothing else gives one.
 - Once the line has been low for a whole frame, spikes never make that break be logged twice, and its later pieces give no events. All of it is in one break event, or else all of it is held back.
-- Every break event begins with a whole frame of low line, with no spike in it.
-- A recording with no break in it is read, and held back, as if there were no rule on spikes.
+- Every break event begins with a whole frame of low line, with no spike in it. So a break's pieces before that are read as frames, and can come back as good bytes. A break whose pieces are all shorter than a frame isn't logged as a break.
+- In a recording with no break in it, a spike is read like any other high line.
 - Reading a recording in two buffers, cut anywhere, gives the same events as reading it whole, and holds back the same stretches at its end. More buffers follow from that, one cut at a time, and are also tested.
-- The lookup is asked once, and only about the port that you named. The answer comes from the settings that it returned, and its failure reaches you as it is.
-- A call is refused exactly when one of the reasons applies. The refusal names your port and gives the first such reason, with the right position for a stretch.
+- Unless the lookup fails, a call is refused exactly when one of the reasons above applies. It gives the first such reason, with the right position for a stretch.
 
 Of both:
-- The ranges are exactly those above. No settings or stretch holds a number outside them, and a number that passed its `of` check never makes building one panic.
+- The frame time is the least whole number of samples that isn't shorter than the true duration.
+- The lookup is asked once, and only about the port that you named. The answer comes from the settings that it returned.
+- A refusal by the package names your port, and its reason and numbers are true. A failure of the lookup reaches you as it is, even if it's a `Refused` that names another port.
+- No settings or stretch holds a number outside the ranges above. The `of` checks accept exactly those ranges, and building a value from numbers that passed them never panics.
 - The package's own code never overflows, panics or loops forever.
 
-The proofs about the two calls use the lookups in this repository: ones that can't fail, and ones that fail with an Int, a record or a `Refused`. They don't cover your lookup's own code, which may still panic, hang or return the wrong port's settings. They also assume that the lookup doesn't call the package itself. One that calls `classify` is only tested. The proofs about `read_frames` are in terms of the definitions in frame_rules.stet and proofs/, where their lemmas are too.
+The proofs don't cover your lookup's own code, which may still panic, hang or return the wrong port's settings. They use sample lookups, which don't call the package, and either can't fail or fail with an Int, a record or a `Refused`. A lookup that calls `classify` is only tested.
 
 ## What's checked in other ways
 - **By the compiler:** a lookup can't change the settings. test/readonly_lookup.sh expects it to refuse one that edits a Map, one that edits a provider and one that writes a file.
 - **At run time:** a number's range, where your code builds the value. test/out_of_range.sh expects the panic for each field, and for a recording's end.
 - **Only tested:**
   - That the time `read_frames` takes grows in step with the number of stretches. test/large_recording.sh gives it eight kinds of recording, of two million stretches each, and only rules out growth that's much steeper.
-  - That frame_rules.stet says what it's meant to. `read_frames` is compared with a separate, slow model on generated noise, and reads frames from a simulated line.
+  - That frame_rules.stet matches the rules under Reading frames. `read_frames` is compared with a separate, slow model on generated noise, and reads frames from a simulated line.
   - A refusal's message.
   - That sampling good bytes gives no break from `classify`, which tries what the two proofs about them assume. The simulated line has clean edges and a steady clock.
   - That a line held low for the reported frame time is recorded as a break, on that same line.
