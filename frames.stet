@@ -8,8 +8,9 @@ const min_samples_a_bit = 4
 
 pub data Reading {
   frame_time: Samples,
-  events: List<Event>,       // In order of their starts.
-  held_back: List<Stretch>,  // These go in front of the next buffer's stretches.
+  events: List<Event>,          // In order of their starts.
+  held_back: List<Stretch>,     // These go in front of the next buffer's stretches.
+  open_break: Stretch? = none,  // A held-back stretch that's already a break.
 }
 
 pub data Event { start: Samples, kind: EventKind }

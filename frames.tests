@@ -123,12 +123,17 @@ fn events_of(
   settings: Settings = ten_x,
 ) -> List<(Samples, EventKind)> {
   reading = reading_of(pairs, end, settings)
-  expect reading.held_back == []
+  expect reading.held_back == [] and reading.open_break is none
   reading.events.map(event => (event.start, event.kind))
 }
 
-fn is_all_held_back(pairs: [(Samples, Samples)], end: Samples) -> Bool {
-  reading_of(pairs, end) == Reading { frame_time: 100, events: [], held_back: lows(pairs) }
+fn is_all_held_back(
+  pairs: [(Samples, Samples)],
+  end: Samples,
+  open_break: Stretch? = none,
+) -> Bool {
+  reading_of(pairs, end)
+    == Reading { frame_time: 100, events: [], held_back: lows(pairs), open_break }
 }
 
 const hi: List<(Samples, Samples)> = [
@@ -256,6 +261,31 @@ test "a frame that such a break begins in waits with it, and an earlier frame do
     events: [Event { start: 0, kind: :good(255) }],
     held_back: lows([(96, 100)]),
   }
+}
+
+test "a line that stays low is an open break, and gives its one event once it's over" {
+  stuck: List<(Samples, Samples)> = [(0, 10), (50, 999_950)]
+  expect reading_of(stuck, 1_000_000) == Reading {
+    frame_time: 100,
+    events: [],
+    held_back: lows(stuck),
+    open_break: Stretch { start: 50, length: 999_950 },
+  }
+
+  expect events_of(stuck + [(1_000_000, 50)], 1_001_000)
+    == [(0, :framing_error(15)), (50, :break(1_000_000))]
+}
+
+test "a break is open from when it covers a frame until it's over" {
+  expect is_all_held_back([(0, 99)], 99)
+  expect is_all_held_back([(0, 100)], each(100, 103), Stretch { start: 0, length: 100 })
+  expect events_of([(0, 100)], 104) == [(0, :break(100))]
+}
+
+test "an open break has its joined length" {
+  so_far = Stretch { start: 0, length: 150 }
+  expect reading_of([(0, 100), (102, 48)], 150)
+    == Reading { frame_time: 100, events: [], held_back: [so_far], open_break: so_far }
 }
 
 test "a shorter stretch doesn't wait like that" {
