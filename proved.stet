@@ -7,7 +7,7 @@ import ./lowline {
 }
 import ./proofs/breaks { break_of }
 import ./proofs/buffers
-import ./proofs/clean_frames { Sent, Traffic, is_as_sent, is_clean }
+import ./proofs/clean_frames { Sent, Traffic, is_as_sent, is_clean, is_covered }
 import ./proofs/joining { is_cut_into }
 import ./proofs/no_breaks { frames_due_from, has_no_break }
 import ./proofs/sender { Timing }
@@ -292,6 +292,40 @@ pub proof fn noisy_break_is_logged_once(
     spikes.breaks_never_overlap(settings, line, end, 0, -1)
     breaks.held_back_is_a_tail(settings, line, end, 0, -1)
     breaks.breaks_are_due(settings, line, end, 0, -1)
+  }
+}
+
+// A dead device is never missed. Once the line has been low for a whole frame, in however many
+// stretches, the reading shows that break, as an event or as the open break but never as both.
+pub proof fn whole_frame_of_low_line_is_shown(
+  settings: Settings,
+  stretches: [Stretch],
+  end: Samples,
+  from: Int,
+  to: Int,
+) {
+  require covers_frame(settings, to - from)
+  require every sample in from..to { is_covered(stretches, sample) }
+
+  claim if read_frames(0, stretches, end, _ => settings) returns reading {
+    if reading.open_break is some(open) and spans(open, from, to) {
+      every event in reading.events { not logs_any_of(event, from, to) }
+    } else {
+      any event in reading.events { logs_all_of(event, from, to) }
+    }
+  }
+}
+
+// Nor is one made up. A stretch is the open break exactly when it's held back and covers a frame.
+pub proof fn open_break_is_the_held_back_break(
+  settings: Settings,
+  stretches: [Stretch],
+  end: Samples,
+  stretch: Stretch,
+) {
+  claim if read_frames(0, stretches, end, _ => settings) returns reading {
+    (reading.open_break == stretch)
+      == (reading.held_back.has(stretch) and covers_frame(settings, stretch.length))
   }
 }
 
