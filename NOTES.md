@@ -1,7 +1,7 @@
 # Notes
 
 ## Open questions about the spec
-- Is it right to hold back a break that ends no more than the glitch limit before the recording's end? The ticket on noisy breaks doesn't mention buffers. But the next buffer may show that the high line was a spike, so reporting that break at once would break rules 11 and 13. It's treated like a stretch that reaches the end, so a frame that it begins in is held back with it.
+- Is the length in case 1 of the ticket on stuck lines a slip? For (50, 999950) and (1000000, 50), it asks for a break at 50 of length 1,000,050. That's the sample where the break ends. `read_frames` gives 1,000,000, which is how long the line was low, and is how the ticket's other cases count.
 
 ## Rules that must always hold
 `read_frames` joins stretches before it judges them: first those that touch, and then a break and each stretch that follows it after a spike. A spike is high line that lasts no longer than the glitch limit. So for that call, rules 1, 2 and 10 are about the joined stretches.
@@ -20,6 +20,7 @@
 12. The time that `read_frames` takes grows in step with the number of stretches.
 13. Once the line has been low for a whole frame, spikes never make `read_frames` log that break twice.
 14. Spikes only matter after a break. Shorter stretches never add up to a break across one, and a recording with no break in it is read as if there were no rule on spikes.
+15. Once the recording has a whole frame of low line, `read_frames` shows that break, either as an event or as the open break, and never as both.
 
 ## Other rules
 - `classify` judges each stretch alone, by its length. It doesn't join, sort or refuse stretches that touch, overlap or are out of order.

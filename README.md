@@ -95,7 +95,8 @@ Stretches that touch are joined first, and then so are the pieces of a noisy bre
 
 - **Noisy breaks.** A *spike* is high line that lasts no longer than the glitch limit. A stretch that follows a break after a spike is joined to that break, whatever its length, and so is the next such stretch, and so on. That gives one break event, with the first piece's start and a length that includes the spikes. Only a stretch that has already been low for a whole frame takes in others, so shorter ones never add up to a break across a spike. With a glitch limit of 0, there are no spikes.
 - **Frames.** A stretch that isn't a glitch or a break belongs to the latest frame if it starts at or before that frame's *stop sample*, where its first stop bit is read. Otherwise it opens a frame, or is a false start. The start bit is bit 0, and bit k is read (k + ½) × sample rate ÷ baud rate samples after the frame's start, rounded down. Low is 0. The data bits come lowest first, then any parity bit. Even and odd count the ones in the data and parity bits together, mark is 1, and space is 0.
-- **Held back.** A stretch that reaches the end is unfinished. So is a break that ends no more than the glitch limit before it, since the high line may be a spike. So is a frame whose stop sample isn't before the end, or is at or after an unfinished stretch's start. From the earliest unfinished start on, stretches give no event and are held back, joined, glitches included. So a break is only reported once the line has been high again for longer than the glitch limit.
+- **Held back.** A stretch that reaches the end is unfinished. So is a break that ends no more than the glitch limit before it, since the high line may be a spike. So is a frame whose stop sample isn't before the end, or is at or after an unfinished stretch's start. From the earliest unfinished start on, stretches give no event and are held back, joined, glitches included. So a break only gives its event once the line has been high again for longer than the glitch limit.
+- **The open break.** If a held-back stretch is already a break, `open_break` has its start and its joined length so far. Otherwise it's none. Log it, or you'll miss a line that stays low, and a break that ends your last buffer. It isn't an event: it comes again with each buffer, with the same start, and gives its one break event once it's over.
 - **Refusals.** The lookup, the ranges and the refusals above apply here too, and the end is at least 0. After those refusals, the first of these that applies is the reason:
   - `:too_many_data_bits`, for more than 9
   - `:too_few_samples_a_bit`, for fewer than four
@@ -117,10 +118,11 @@ Of `read_frames`, for all settings, stretches and ends:
 - The events and the held-back stretches follow the rules in frame_rules.stet, and the events are in order of their starts. That those rules match [Reading frames](#reading-frames) is only tested.
 - On any port that it accepts, clean frames from a sender within 2% of the baud rate come back as good with exactly the values sent, even back to back, and there are no other events. This assumes that the sender's clock is steady, and that the recording begins on an idle line, has nothing but those frames in it, and lasts through the last frame's first stop bit. So it doesn't cover bytes in a recording that also has noise or a break.
 - Once the stretches are joined, each that `classify` would call a break gives a break event, unless it's held back. Nothing else gives one.
+- Once the recording has a whole frame of low line, that break is shown, either as an event or as the open break, and never as both. A stretch is the open break exactly when it's held back and is a break.
 - Once the line has been low for a whole frame, spikes never make that break be logged twice, and its later pieces give no events. All of it is in one break event, or else all of it is held back.
 - Every break event begins with a whole frame of low line, with no spike in it. So a break's pieces before that are read as frames, and can come back as good bytes. A break whose pieces are all shorter than a frame isn't logged as a break.
 - In a recording with no break in it, a spike is read like any other high line.
-- Reading a recording in two buffers, cut anywhere, gives the same events as reading it whole, and holds back the same stretches at its end. More buffers follow from that, one cut at a time, and are also tested.
+- Reading a recording in two buffers, cut anywhere, gives the same events as reading it whole, and the same held-back stretches and open break at its end. More buffers follow from that, one cut at a time, and are also tested.
 - Unless the lookup fails, a call is refused exactly when one of the reasons above applies. It gives the first such reason, with the right position for a stretch.
 
 Of both:

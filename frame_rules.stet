@@ -214,6 +214,11 @@ pub spec fn due_from(
   preceded(due_from(settings, line, end, at + 1, next_stop), [Event { start, kind }])
 }
 
+// The held-back stretch that's already a break. Only the last can be, as proved.stet shows.
+pub spec fn open_break_of(settings: Settings, held_back: [Stretch]) -> Stretch? {
+  if held_back.last() is some(last) and covers_frame(settings, last.length) { last } else { none }
+}
+
 // Whether the reading has the least frame time that covers a frame, and just what's due for the
 // line.
 pub spec fn is_read_right(reading: Reading, line: [Stretch], end: Int, settings: Settings) -> Bool {
@@ -222,6 +227,7 @@ pub spec fn is_read_right(reading: Reading, line: [Stretch], end: Int, settings:
     and not covers_frame(settings, reading.frame_time - 1)
     and reading.events == due_from(settings, line, end, 0, -1).events
     and reading.held_back == due_from(settings, line, end, 0, -1).held_back
+    and reading.open_break == open_break_of(settings, reading.held_back)
 }
 
 // Whether an Int can hold every sample of the line, and of a frame that its first stretch opens.

@@ -10,7 +10,7 @@ pub data Reading {
   frame_time: Samples,
   events: List<Event>,          // In order of their starts.
   held_back: List<Stretch>,     // These go in front of the next buffer's stretches.
-  open_break: Stretch? = none,  // A held-back stretch that's already a break.
+  open_break: Stretch? = none,  // A held-back stretch that's already a break, as it is so far.
 }
 
 pub data Event { start: Samples, kind: EventKind }
@@ -138,7 +138,6 @@ fn Receiver.read(self, line: [Stretch], end: Samples) -> Reading {
   proved require is_line(line, end) and is_apart(@settings, line)
   claim is_read_right(result, line, end, @settings)
 
-  frame_time = @thresholds.frame_time
   stop_offset = @offset(@settings.frame.stop_bit())
 
   // A stretch that reaches the end may go on in the next buffer, so nothing is read from its start.
@@ -151,7 +150,7 @@ fn Receiver.read(self, line: [Stretch], end: Samples) -> Reading {
       == preceded(due_from(@settings, line, end, at, stop_sample), events)
 
     start = stretch.start
-    if start >= known_until { return Reading { frame_time, events, held_back: line[at..] } }
+    if start >= known_until { return @reading(events, line[at..]) }
 
     verdict = @thresholds.verdict(stretch.length)
     if verdict is :break {
@@ -165,11 +164,23 @@ fn Receiver.read(self, line: [Stretch], end: Samples) -> Reading {
       events.push(Event { start, kind: @read_frame(line[at..]) })
       stop_sample = start + stop_offset
     } else {
-      return Reading { frame_time, events, held_back: line[at..] }
+      return @reading(events, line[at..])
     }
   }
 
-  Reading { frame_time, events, held_back: [] }
+  @reading(events, [])
+}
+
+// A frame is over before any break that begins in it, so nothing is held back after a break.
+fn Receiver.reading(self, take events: List<Event>, held_back: [Stretch]) -> Reading {
+  open_break: Stretch? = if held_back.last() is some(last)
+      and @thresholds.verdict(last.length) is :break {
+    last
+  } else {
+    none
+  }
+
+  Reading { frame_time: @thresholds.frame_time, events, held_back, open_break }
 }
 
 // Whether the stretch may go on at this sample, because it ends there, or because it's a break and

@@ -239,11 +239,11 @@ test "a frame that the end cuts is held back, and read with the next buffer" {
 test "so is a break" {
   expect is_all_held_back([(0, 60)], 60)
   expect events_of([(0, 60), (60, 60)]) == [(0, :break(120))]
-  expect is_all_held_back([(0, 500)], 500)
+  expect is_all_held_back([(0, 500)], 500, Stretch { start: 0, length: 500 })
 }
 
 test "a break is held back until the line has been high for longer than the glitch limit" {
-  expect is_all_held_back([(0, 100)], each(100..=103))
+  expect is_all_held_back([(0, 100)], each(100..=103), Stretch { start: 0, length: 100 })
   expect events_of([(0, 100)], 104) == [(0, :break(100))]
   expect events_of([(0, 100)], 101, Settings { ..ten_x, glitch_limit: 0 }) == [(0, :break(100))]
 }
@@ -254,12 +254,13 @@ test "so a break that's cut in a spike is logged once, and is held back as one s
 }
 
 test "a frame that such a break begins in waits with it, and an earlier frame doesn't" {
-  expect is_all_held_back([(0, 10), (95, 100)], 198)
+  expect is_all_held_back([(0, 10), (95, 100)], 198, Stretch { start: 95, length: 100 })
   expect events_of([(0, 10), (95, 100)], 199) == [(0, :framing_error(255)), (95, :break(100))]
   expect reading_of([(0, 10), (96, 100)], 199) == Reading {
     frame_time: 100,
     events: [Event { start: 0, kind: :good(255) }],
     held_back: lows([(96, 100)]),
+    open_break: Stretch { start: 96, length: 100 },
   }
 }
 
@@ -316,7 +317,7 @@ test "the end can be the largest Int" {
   }
 
   expect events_of([(most - 96, 10)], most) == [(most - 96, :good(255))]
-  expect is_all_held_back([(0, most - 1)], most)
+  expect is_all_held_back([(0, most - 1)], most, Stretch { start: 0, length: most - 1 })
   expect reading_of([(0, 100), (103, most - 103)], most).held_back == lows([(0, most)])
 }
 
@@ -486,10 +487,12 @@ fn model_reading(stretches: [Stretch], end: Samples, settings: Settings) -> Read
   }
 
   held_from = unfinished.min() else Int.max_value()
+  held_back = line.filter(stretch => stretch.start >= held_from)
   Reading {
     frame_time,
     events: events.filter(event => event.start < held_from),
-    held_back: line.filter(stretch => stretch.start >= held_from),
+    held_back,
+    open_break: held_back.first_where(stretch => stretch.length >= frame_time),
   }
 }
 

@@ -313,6 +313,25 @@ pub proof fn whole_frame_of_low_line_is_shown(
     } else {
       any event in reading.events { logs_all_of(event, from, to) }
     }
+  } by {
+    spec runs = joined(stretches)
+    spec line = line_of(settings, stretches)
+    joins_into_a_line(stretches, end)
+    joining.a_recording_makes_a_line(settings, stretches, end)
+    joining.low_samples_make_one_run(stretches, end, from, to)
+    prove every i in 0..runs.size {
+      if spans(runs[i], from, to) {
+        any at in 0..line.size {
+          spans(line[at], from, to) and covers_frame(settings, line[at].length)
+        }
+      }
+    } by {
+      spikes.a_noisy_break_is_one_stretch(settings, runs, end, i, i)
+    }
+
+    breaks.held_back_is_a_tail(settings, line, end, 0, -1)
+    breaks.breaks_are_due(settings, line, end, 0, -1)
+    breaks.nothing_is_held_back_after_a_break(settings, line, end, 0, -1)
   }
 }
 
@@ -326,6 +345,11 @@ pub proof fn open_break_is_the_held_back_break(
   claim if read_frames(0, stretches, end, _ => settings) returns reading {
     (reading.open_break == stretch)
       == (reading.held_back.has(stretch) and covers_frame(settings, stretch.length))
+  } by {
+    spec line = line_of(settings, stretches)
+    joining.a_recording_makes_a_line(settings, stretches, end)
+    breaks.held_back_is_a_tail(settings, line, end, 0, -1)
+    breaks.nothing_is_held_back_after_a_break(settings, line, end, 0, -1)
   }
 }
 
@@ -389,6 +413,7 @@ pub proof fn buffers_are_read_as_the_whole(
     read_frames(0, carried, end, _ => settings) returns b
       and a.events + b.events == all.events
       and b.held_back == all.held_back
+      and b.open_break == all.open_break
   } by {
     joining.joining_undoes_a_cut(whole, first, second)
     buffers.two_buffers_are_as_one(settings, first, cut, second, end)

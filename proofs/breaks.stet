@@ -1,5 +1,8 @@
 // Why the events are in order, and the break events are the line's breaks.
-import ../lowline { Event, Settings, Stretch, covers_frame, due_from, is_line, is_readable }
+import ../lowline {
+  Event, Settings, Stretch, covers_frame, due_from, is_apart, is_line, is_readable, offset_of,
+  stop_bit_of,
+}
 
 pub proof fn events_are_in_order(
   settings: Settings,
@@ -61,4 +64,31 @@ pub proof fn breaks_are_due(
 
 pub spec fn break_of(stretch: Stretch) -> Event {
   Event { start: stretch.start, kind: :break(stretch.length) }
+}
+
+// Of the stretches that are held back, only the last can be a break.
+pub proof fn nothing_is_held_back_after_a_break(
+  settings: Settings,
+  line: [Stretch],
+  end: Int,
+  at: Int,
+  stop_sample: Int,
+) {
+  require is_readable(settings), is_line(line, end), is_apart(settings, line), 0 <= at <= line.size
+  decreases line.size - at
+
+  spec held_from = line.size - due_from(settings, line, end, at, stop_sample).held_back.size
+
+  claim at <= held_from
+  claim every i in held_from..line.size - 1 { not covers_frame(settings, line[i].length) }
+
+  if at < line.size {
+    spec stop_offset = offset_of(settings, stop_bit_of(settings.frame))
+    prove every stretch in line {
+      if covers_frame(settings, stretch.length) { stop_offset < stretch.length }
+    }
+
+    nothing_is_held_back_after_a_break(settings, line, end, at + 1, stop_sample)
+    nothing_is_held_back_after_a_break(settings, line, end, at + 1, line[at].start + stop_offset)
+  }
 }

@@ -3,6 +3,7 @@ import ../lowline {
   Settings, Stretch, bridged, bridges_into_a_line, covers_frame, end_of, is_apart, is_line,
   is_recording, joined, joins_into_a_line, line_of, one_pass_is_enough, reaches,
 }
+import ./clean_frames { is_covered }
 
 pub proof fn a_line_is_joined_already(line: [Stretch], end: Int) {
   require is_line(line, end)
@@ -85,5 +86,30 @@ pub proof fn joining_undoes_a_cut(whole: [Stretch], first: [Stretch], second: [S
 
   if whole != first + second and second.size > 1 {
     joining_undoes_a_cut(whole[..whole.size - 1], first, second[..second.size - 1])
+  }
+}
+
+proof fn joining_keeps_a_low_sample(stretches: [Stretch], end: Int, sample: Int) {
+  require is_recording(stretches, end), end <= Int.max_value(), is_covered(stretches, sample)
+  decreases stretches.size
+  claim is_covered(joined(stretches), sample)
+
+  spec fewer = stretches[..stretches.size - 1]
+  joins_into_a_line(fewer, end)
+  if is_covered(fewer, sample) { joining_keeps_a_low_sample(fewer, end, sample) }
+}
+
+pub proof fn low_samples_make_one_run(stretches: [Stretch], end: Int, from: Int, to: Int) {
+  require is_recording(stretches, end), end <= Int.max_value(), from < to
+  require every sample in from..to { is_covered(stretches, sample) }
+  claim any run in joined(stretches) { run.start <= from and to <= end_of(run) }
+
+  spec runs = joined(stretches)
+  joins_into_a_line(stretches, end)
+  joining_keeps_a_low_sample(stretches, end, from)
+  prove every i in 0..runs.size {
+    if runs[i].start <= from < end_of(runs[i]) { to <= end_of(runs[i]) }
+  } by {
+    if end_of(runs[i]) < to { joining_keeps_a_low_sample(stretches, end, end_of(runs[i])) }
   }
 }
