@@ -61,13 +61,13 @@ data Buffer { stretches: List<Stretch>, end: Samples }
 fn low(start: Samples, length: Samples) -> Stretch { Stretch { start, length } }
 
 fn main() {
-  // This is "Hi", and the first buffer ends partway through the "i".
+  // This is "Hi", and the first buffer ends partway through the "i". Then the line sticks low.
   buffers = [
     Buffer {
       stretches: [low(100, 40), low(150, 20), low(180, 10), low(200, 10), low(220, 10)],
       end: 230,
     },
-    Buffer { stretches: [low(230, 10), low(250, 10), low(280, 10)], end: 1000 },
+    Buffer { stretches: [low(230, 10), low(250, 10), low(280, 10), low(600, 400)], end: 1000 },
   ]
 
   var held_back = List<Stretch>()
@@ -77,11 +77,15 @@ fn main() {
     for event in reading.events {
       Console.print("{event.kind} at {event.start}")  // good(72) at 100, good(105) at 200
     }
+
+    if reading.open_break is some(open) {
+      Console.print("low for {open.length} since {open.start}")  // low for 400 since 600
+    }
   }
 }
 ```
 
-demo/main.stet is a longer example, which logs breaks, counts errors and handles refusals.
+demo/main.stet is a longer example, which logs breaks and open breaks, counts errors and handles refusals.
 
 Stretches that touch are joined first, and then so are the pieces of a noisy break. Any glitch that's left counts as high line, and gives no event. Each event has a start, and one of these kinds:
 

@@ -32,6 +32,11 @@ fn monitor(port: Int, stretches: [Stretch], end: Samples) {
     }
   }
 
+  // A line that's stuck low never gives an event.
+  if reading.open_break is some(open) {
+    Console.print("  open break at sample {open.start}, {open.length} samples long so far")
+  }
+
   Console.print("  {good_frames.with_noun("good frame", "good frames")}")
   Console.print("  {framing_errors.with_noun("framing error", "framing errors")}")
   Console.print("  {parity_errors.with_noun("parity error", "parity errors")}")
@@ -50,6 +55,8 @@ fn main() {
     Stretch { start: 9000, length: 87 },
     Stretch { start: 12_000, length: 208 },
     Stretch { start: 20_000, length: 250_000 },
+    // The line is still low when the recording ends.
+    Stretch { start: 280_000, length: 20_000 },
   ]
 
   for port in 1..=4 { monitor(port, recording, 300_000) }

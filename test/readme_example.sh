@@ -24,4 +24,4 @@ prints() {
 }
 
 prints 1 87 glitch framing_error break
-prints 2 'good(72) at 100' 'good(105) at 200'
+prints 2 'good(72) at 100' 'good(105) at 200' 'low for 400 since 600'
