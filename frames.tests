@@ -212,6 +212,56 @@ test "a refusal counts a noisy break's pieces, and classify still judges each al
     == [:break, :break, :framing_error]
 }
 
+// Returns the events of an "H" at 100, whose first four low bits were recorded as these stretches.
+fn events_of_h(
+  pieces: [(Samples, Samples)],
+  settings: Settings = ten_x,
+) -> List<(Samples, EventKind)> {
+  events_of(pieces + [(150, 20), (180, 10)], 1000, settings)
+}
+
+test "a data bit that's read in a spike is low" {
+  expect events_of_h([(100, 15), (116, 24)]) == [(100, :good(72))]
+  expect events_of_h([(100, 14), (117, 23)]) == [(100, :good(72))]
+  expect events_of_h([(100, 35), (136, 4)]) == [(100, :good(72))]
+}
+
+test "but not one in longer high line, or in a spike that's next to a glitch" {
+  expect events_of_h([(100, 15), (116, 24)], Settings { ..ten_x, glitch_limit: 0 })
+    == [(100, :good(73))]
+  expect events_of_h([(100, 14), (118, 22)]) == [(100, :good(73))]
+  expect events_of_h([(100, 35), (137, 3)]) == [(100, :good(76))]
+  expect events_of_h([(100, 10), (112, 3), (116, 24)]) == [(100, :good(73))]
+  expect events_of_h([(100, 14), (115, 1), (117, 23)]) == [(100, :good(73))]
+}
+
+test "a parity bit that's read in a spike is low" {
+  two_ones: List<(Samples, Samples)> = [(0, 9), (17, 44), (69, 4), (74, 4)]
+  expect events_of(two_ones, 1000, seven_bits(:even)) == [(0, :good(65))]
+  expect events_of(two_ones, 1000, seven_bits(:odd)) == [(0, :parity_error(65))]
+}
+
+test "a spike is no stop bit" {
+  expect events_of([(0, 95), (96, 250_000)], 300_000)
+    == [(0, :framing_error(0)), (96, :break(250_000))]
+  expect events_of([(0, 95), (96, 95), (192, 95)])
+    == [(0, :framing_error(0)), (96, :framing_error(0)), (192, :good(0))]
+  expect events_of([(0, 95), (98, 95)]) == [(0, :framing_error(0)), (98, :good(0))]
+  expect events_of([(0, 95), (99, 95)]) == [(0, :good(0)), (99, :good(0))]
+}
+
+test "a frame waits while its stop bit could still turn out to be a spike" {
+  expect is_all_held_back([(0, 95)], 98)
+  expect events_of([(0, 95)], 99) == [(0, :good(0))]
+  expect is_all_held_back([(0, 95), (96, 3)], 99)
+  expect events_of([(0, 95), (96, 3)], 100) == [(0, :good(0))]
+  expect reading_of([(0, 95), (96, 4)], 100) == Reading {
+    frame_time: 100,
+    events: [Event { start: 0, kind: :framing_error(0) }],
+    held_back: lows([(96, 4)]),
+  }
+}
+
 test "a stretch belongs to a frame up to its stop sample, and only the first stop bit is read" {
   stop_bits = each(StopBits.one, :two)
   settings = Settings { ..ten_x, frame: FrameShape { ..eight_n_one, stop_bits } }
