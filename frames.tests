@@ -670,6 +670,52 @@ test "so do the longest frames at the fewest samples a bit, wherever the samples
   }
 }
 
+// Returns the stretches with this spike cut out of one, unless it would leave a glitch, or cut a
+// frame's first stretch down to a false start.
+fn with_spike(
+  stretches: [Stretch],
+  spike: Stretch,
+  frames: [Event],
+  settings: Settings,
+) -> List<Stretch> {
+  stretches.flat_map(low => {
+    before = spike.start - low.start
+    after = low.length - before - spike.length
+    is_early = frames.any(frame => frame.start == low.start)
+      and 2 * before * settings.baud_rate <= settings.sample_rate
+    if is_early or min(before, after) <= settings.glitch_limit { return [low] }
+    lows([(low.start, before), (spike.start + spike.length, after)])
+  })
+}
+
+test "spikes in a frame's low bits never change it, one at a time or all together" (
+  port: SmallPort,
+  first: u16,
+  second: u16,
+  phase: Phase,
+  width: u8,
+) {
+  settings = port.settings()
+  values = [Int(first), 0, Int(second)].map(value => value % (1 << port.data_bits))
+  clean = recording_of(values, settings, each(98, 102), phase)
+  sent = read_frames(1, clean, 1000, _ => settings)
+  expect sent.events.map(event => event.kind) == values.map(value => EventKind.good(value))
+
+  var noisy = copy clean
+  for start in 0..4 * sent.frame_time {
+    spike = Stretch {
+      start,
+      length: settings.glitch_limit - Int(width) % max(settings.glitch_limit, 1),
+    }
+
+    expect read_frames(1, with_spike(clean, spike, sent.events, settings), 1000, _ => settings)
+      == sent
+    noisy = with_spike(noisy, spike, sent.events, settings)
+  }
+
+  expect read_frames(1, noisy, 1000, _ => settings) == sent
+}
+
 // README.md warns of this.
 test "a recording that begins in mid-frame can be misread until the line goes idle" {
   // The recording misses the first stretch of "Hi", which is then sent again after a pause.

@@ -3,7 +3,7 @@
 import ./lowline {
   DataBits, FrameShape, Rate, Refused, Samples, Settings, Stretch, classify, covers_frame, end_of,
   is_first_fault, is_read_right, is_readable, is_recording, is_right, is_true_of, is_usable, joined,
-  joins_into_a_line, line_of, read_frames,
+  joins_into_a_line, line_of, offset_of, read_frames, stop_bit_of,
 }
 import ./proofs/breaks { break_of }
 import ./proofs/buffers
@@ -370,6 +370,29 @@ pub proof fn break_begins_with_a_whole_frame(
   } by {
     spikes.a_break_begins_with_a_whole_frame(settings, joined(stretches))
     breaks.breaks_are_due(settings, line_of(settings, stretches), end, 0, -1)
+  }
+}
+
+// No sender's stop bit is as short as a spike. So no frame is good, or a parity error, if its stop
+// sample is in one between two runs of low samples that aren't glitches.
+pub proof fn spike_is_never_a_stop_bit(
+  settings: Settings,
+  stretches: [Stretch],
+  end: Samples,
+  at: Int,
+) {
+  spec runs = joined(stretches)
+  spec stop_offset = offset_of(settings, stop_bit_of(settings.frame))
+
+  require 0 <= at < runs.size - 1, runs[at + 1].start - end_of(runs[at]) <= settings.glitch_limit
+  require min(runs[at].length, runs[at + 1].length) > settings.glitch_limit
+
+  claim if read_frames(0, stretches, end, _ => settings) returns reading {
+    every event in reading.events {
+      if end_of(runs[at]) <= event.start + stop_offset < runs[at + 1].start {
+        event.kind is not :good(_) | :parity_error(_)
+      }
+    }
   }
 }
 
