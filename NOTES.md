@@ -19,8 +19,9 @@
 11. Reading a recording in buffers, cut anywhere, gives the same events as reading it whole.
 12. The time that `read_frames` takes grows in step with the number of stretches.
 13. Once the line has been low for a whole frame, spikes never make `read_frames` log that break twice.
-14. Spikes only matter after a break. Shorter stretches never add up to a break across one, and a recording with no break in it is read as if there were no rule on spikes.
+14. Shorter stretches never add up to a break across a spike. Apart from joining a break's pieces, spikes only change how a frame's bits are read, and how long it waits for its stop bit.
 15. Once the recording has a whole frame of low line, `read_frames` shows that break, either as an event or as the open break, and never as both.
+16. No frame is good, or a parity error, if its stop bit was only a spike between two stretches that aren't glitches.
 
 ## Other rules
 - `classify` judges each stretch alone, by its length. It doesn't join, sort or refuse stretches that touch, overlap or are out of order.

@@ -99,7 +99,8 @@ Stretches that touch are joined first, and then so are the pieces of a noisy bre
 
 - **Noisy breaks.** A *spike* is high line that lasts no longer than the glitch limit. A stretch that follows a break after a spike is joined to that break, whatever its length, and so is the next such stretch, and so on. That gives one break event, with the first piece's start and a length that includes the spikes. Only a stretch that has already been low for a whole frame takes in others, so shorter ones never add up to a break across a spike. With a glitch limit of 0, there are no spikes.
 - **Frames.** A stretch that isn't a glitch or a break belongs to the latest frame if it starts at or before that frame's *stop sample*, where its first stop bit is read. Otherwise it opens a frame, or is a false start. The start bit is bit 0, and bit k is read (k + ½) × sample rate ÷ baud rate samples after the frame's start, rounded down. Low is 0. The data bits come lowest first, then any parity bit. Even and odd count the ones in the data and parity bits together, mark is 1, and space is 0.
-- **Held back.** A stretch that reaches the end is unfinished. So is a break that ends no more than the glitch limit before it, since the high line may be a spike. So is a frame whose stop sample isn't before the end, or is at or after an unfinished stretch's start. From the earliest unfinished start on, stretches give no event and are held back, joined, glitches included. So a break only gives its event once the line has been high again for longer than the glitch limit.
+- **Spikes in a frame.** A data, parity or stop bit that's read in a spike is low, if the joined stretches on both sides of that spike are longer than the glitch limit. So a frame whose stop bit is only such a spike is a framing error. This only changes how bits are read, and not which stretches open frames or are false starts.
+- **Held back.** A stretch that reaches the end is unfinished. So is a break that ends no more than the glitch limit before it, since the high line may be a spike. So is a frame whose stop sample isn't before the end, or is at or after an unfinished stretch's start, or could still be put in such a spike by later samples. From the earliest unfinished start on, stretches give no event and are held back, joined, glitches included. So a break only gives its event once the line has been high again for longer than the glitch limit.
 - **The open break.** If a held-back stretch is already a break, `open_break` has its start and its joined length so far. Otherwise it's none. Log it, or you'll miss a line that stays low, and a break that ends your last buffer. It isn't an event: it comes again with each buffer, with the same start, and gives its one break event once it's over.
 - **Refusals.** The lookup, the ranges and the refusals above apply here too, and the end is at least 0. After those refusals, the first of these that applies is the reason:
   - `:too_many_data_bits`, for more than 9
@@ -108,6 +109,8 @@ Stretches that touch are joined first, and then so are the pieces of a noisy bre
   - `:misplaced_stretch(position)`, for the first stretch, as given, that starts before the previous one ends or runs past the end. Positions count from 0, and include any held-back stretches that you put in front.
 
 **A recording that begins in mid-frame can be misread until the line goes idle.** A data bit is then taken for a start bit, which can give errors, or good frames with values that were never sent.
+
+**A spike early in a start bit, or next to a glitch, can still spoil a byte,** since it can't be told from other noise. On the port in the example, "H" with one high sample at 104 gives a false start and good 164. With high samples at 135 and 136, its next three low samples are a glitch, and it gives good 76 with no error.
 
 ## What's proved
 Of `classify`, for all settings and stretches:
@@ -124,8 +127,9 @@ Of `read_frames`, for all settings, stretches and ends:
 - Once the stretches are joined, each that `classify` would call a break gives a break event, unless it's held back. Nothing else gives one.
 - Once the recording has a whole frame of low line, that break is shown, either as an event or as the open break, and never as both. A stretch is the open break exactly when it's held back and is a break.
 - Once the line has been low for a whole frame, spikes never make that break be logged twice, and its later pieces give no events. All of it is in one break event, or else all of it is held back.
-- Every break event begins with a whole frame of low line, with no spike in it. So a break's pieces before that are read as frames, and can come back as good bytes. A break whose pieces are all shorter than a frame isn't logged as a break.
-- In a recording with no break in it, a spike is read like any other high line.
+- Every break event begins with a whole frame of low line, with no spike in it. So a break's pieces before that are read as frames, and can still come back as good bytes if a spike is next to a glitch. A break whose pieces are all shorter than a frame isn't logged as a break.
+- No frame is good, or a parity error, if its stop sample is in a spike between two stretches that aren't glitches.
+- In a recording with no break in it, spikes only change how a frame's bits are read, and how long it waits for its stop bit. The same stretches open frames or are false starts.
 - Reading a recording in two buffers, cut anywhere, gives the same events as reading it whole, and the same held-back stretches and open break at its end. More buffers follow from that, one cut at a time, and are also tested.
 - Unless the lookup fails, a call is refused exactly when one of the reasons above applies. It gives the first such reason, with the right position for a stretch.
 
@@ -144,6 +148,7 @@ The proofs don't cover your lookup's own code, which may still panic, hang or re
 - **Only tested:**
   - That the time `read_frames` takes grows in step with the number of stretches. test/large_recording.sh gives it eight kinds of recording, of two million stretches each, and only rules out growth that's much steeper.
   - That frame_rules.stet matches the rules under Reading frames. `read_frames` is compared with a separate, slow model on generated noise, and reads frames from a simulated line.
+  - That frames come back as sent with spikes anywhere in their low bits, other than early in a start bit or next to a glitch.
   - A refusal's message.
   - That sampling good bytes gives no break from `classify`, which tries what the two proofs about them assume. The simulated line has clean edges and a steady clock.
   - That a line held low for the reported frame time is recorded as a break, on that same line.

@@ -128,9 +128,35 @@ pub spec fn is_low(settings: Settings, line: [Stretch], sample: Int) -> Bool {
   }
 }
 
+// Whether this sample is in a spike between two stretches that aren't glitches.
+pub spec fn is_in_spike(settings: Settings, line: [Stretch], sample: Int) -> Bool {
+  any i in 0..line.size - 1 {
+    end_of(line[i]) <= sample < line[i + 1].start
+      and line[i + 1].start - end_of(line[i]) <= settings.glitch_limit
+      and line[i].length > settings.glitch_limit
+      and line[i + 1].length > settings.glitch_limit
+  }
+}
+
+// Whether later samples could still make such a spike of high line that starts by this sample.
+pub spec fn awaits_spike(settings: Settings, line: [Stretch], end: Int, sample: Int) -> Bool {
+  any i in 0..line.size {
+    end_of(line[i]) <= sample
+      and line[i].length > settings.glitch_limit
+      and if i == line.size - 1 {
+        end - end_of(line[i]) <= settings.glitch_limit
+      } else {
+        line[i + 1].start - end_of(line[i]) <= settings.glitch_limit
+          and line[i + 1].length <= settings.glitch_limit
+          and end_of(line[i + 1]) == end
+      }
+  }
+}
+
 // This bit of the frame that has this start.
 pub spec fn bit_of(settings: Settings, line: [Stretch], start: Int, bit: Int) -> Int {
-  if is_low(settings, line, start + offset_of(settings, bit)) { 0 } else { 1 }
+  sample = start + offset_of(settings, bit)
+  if is_low(settings, line, sample) or is_in_spike(settings, line, sample) { 0 } else { 1 }
 }
 
 // The bits that follow a frame's start bit, up to and including its first stop bit.
@@ -171,7 +197,7 @@ pub spec fn kind_of(frame: FrameShape, bits: [Int]) -> EventKind {
 
 // Whether a frame with this stop sample has to wait for the next buffer.
 pub spec fn is_unfinished(settings: Settings, line: [Stretch], end: Int, stop_sample: Int) -> Bool {
-  stop_sample >= end or any i in 0..line.size {
+  stop_sample >= end or awaits_spike(settings, line, end, stop_sample) or any i in 0..line.size {
     reaches(settings, line[i], end) and line[i].start <= stop_sample
   }
 }

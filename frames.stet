@@ -142,6 +142,7 @@ fn Receiver.read(self, line: [Stretch], end: Samples) -> Reading {
 
   // A stretch that reaches the end may go on in the next buffer, so nothing is read from its start.
   known_until = if line.last() is some(last) and @reaches(last, end) { last.start } else { end }
+  bits_known_until = @undecided_spike(line, end) else known_until
 
   var events = List<Event>(), stop_sample = -1
   for at, stretch in line {
@@ -159,7 +160,7 @@ fn Receiver.read(self, line: [Stretch], end: Samples) -> Reading {
       continue
     } else if stretch.length <= @settings.half_bit() {
       events.push(Event { start, kind: :false_start })
-    } else if stop_offset < known_until - start {
+    } else if stop_offset < bits_known_until - start {
       proof earlier_stretches_are_not_read(@settings, line, at)
       events.push(Event { start, kind: @read_frame(line[at..]) })
       stop_sample = start + stop_offset
@@ -193,6 +194,31 @@ fn Receiver.reaches(self, stretch: Stretch, sample: Samples) -> Bool {
   sample - stretch.end() <= if is_break { @thresholds.glitch_limit } else { 0 }
 }
 
+// Returns the start of high line that later samples could still make a spike between two stretches
+// that aren't glitches. It lasts until the end, or until a stretch that may yet outgrow a glitch.
+fn Receiver.undecided_spike(self, line: [Stretch], end: Samples) -> Samples? {
+  proved require is_line(line, end)
+
+  last = try line.last()
+  if not @reaches(last, end) {
+    return if @may_precede_spike(last, end) { last.end() } else { none }
+  }
+
+  before = try line.get(line.size - 2)
+  if @is_glitch(last) and @may_precede_spike(before, last.start) { before.end() } else { none }
+}
+
+// Whether the stretch isn't a glitch, and high line from its end up to this sample is only a spike.
+fn Receiver.may_precede_spike(self, stretch: Stretch, sample: Samples) -> Bool {
+  proved require end_of(stretch) <= sample
+
+  not @is_glitch(stretch) and sample - stretch.end() <= @thresholds.glitch_limit
+}
+
+fn Receiver.is_glitch(self, stretch: Stretch) -> Bool {
+  @thresholds.verdict(stretch.length) is :glitch
+}
+
 // Reads the frame that the line's first stretch opens.
 fn Receiver.read_frame(self, line: [Stretch]) -> EventKind {
   proved require has_room_for_a_frame(@settings, line)
@@ -216,19 +242,22 @@ fn Receiver.read_frame(self, line: [Stretch]) -> EventKind {
 
 type Bit = Int where 0 <= it <= 1
 
-// Reads a bit of the frame that the line's first stretch opens. It looks no further than that bit,
-// so a recording's frames together cost only a few steps for each stretch.
+// Reads a bit of the frame that the line's first stretch opens. It looks only one stretch past that
+// bit, so a recording's frames together cost only a few steps for each stretch.
 fn Receiver.read_bit(self, line: [Stretch], bit: Size) -> Bit {
   proved require has_room_for_a_frame(@settings, line) and bit <= stop_bit_of(@settings.frame)
   claim result == bit_of(@settings, line, line[0].start, bit)
 
   sample = line[0].start + @offset(bit)
-  for stretch in line {
-    if stretch.start > sample { break }
-    if sample < stretch.end() and stretch.length > @thresholds.glitch_limit { return 0 }
+  after = line.find_where(stretch => stretch.start > sample) else line.size
+  latest = line[after - 1]
+  if sample < latest.end() {
+    return if @is_glitch(latest) { 1 } else { 0 }
   }
 
-  1
+  // The line is high here, but a spike between two stretches that aren't glitches is read as low.
+  next = line.get(after) else return 1
+  if @may_precede_spike(latest, next.start) and not @is_glitch(next) { 0 } else { 1 }
 }
 
 // Returns how many samples after a frame's start this bit is read. The start bit is bit 0.

@@ -250,6 +250,11 @@ test "a spike is no stop bit" {
   expect events_of([(0, 95), (99, 95)]) == [(0, :good(0)), (99, :good(0))]
 }
 
+test "so of ten stretches that are one sample apart, only the last is a good zero" {
+  expect events_of(List.filled_by(10, n => (96 * n, 95))).map(((_, kind)) => kind)
+    == List.filled(9, EventKind.framing_error(0)) + [:good(0)]
+}
+
 test "a frame waits while its stop bit could still turn out to be a spike" {
   expect is_all_held_back([(0, 95)], 98)
   expect events_of([(0, 95)], 99) == [(0, :good(0))]
@@ -485,6 +490,20 @@ fn model_line(stretches: [Stretch], end: Samples, settings: Settings) -> List<St
   runs
 }
 
+// Returns the samples of each spike that lies between two stretches that aren't glitches.
+fn model_spikes(stretches: [Stretch], end: Samples, settings: Settings) -> List<Int> {
+  line = model_line(stretches, end, settings)
+  var samples = List<Int>()
+  for i in 1..line.size {
+    from = line[i - 1].start + line[i - 1].length
+    if line[i].start - from <= settings.glitch_limit < min(line[i - 1].length, line[i].length) {
+      for sample in from..line[i].start { samples.push(sample) }
+    }
+  }
+
+  samples
+}
+
 // Gives every event as if the line stayed high after the end, and then drops the unfinished ones.
 fn model_reading(stretches: [Stretch], end: Samples, settings: Settings) -> Reading {
   Settings { sample_rate, baud_rate, frame, glitch_limit } = settings
@@ -497,6 +516,12 @@ fn model_reading(stretches: [Stretch], end: Samples, settings: Settings) -> Read
       high == 0 or (low.length >= frame_time and high <= glitch_limit)
     })
     .map(low => low.start)
+
+  // If any later samples would make another spike, then going low at once and staying low would.
+  spikes = model_spikes(stretches, end, settings)
+  later = Stretch { start: end, length: glitch_limit + 1 }
+  undecided = model_spikes(stretches + [later], end + later.length, settings)
+    .filter(sample => not spikes.has(sample))
 
   var events = List<Event>(), unfinished = copy cut, stop_samples = List<Int>()
   for Stretch { start, length } in kept {
@@ -515,8 +540,10 @@ fn model_reading(stretches: [Stretch], end: Samples, settings: Settings) -> Read
       levels_of(0, frame).size,
       bit => start + (2 * bit + 1) * sample_rate / (2 * baud_rate),
     )
-    levels =
-      samples.map(sample => not kept.any(low => low.start <= sample < low.start + low.length))
+    levels = samples.map(sample => {
+      not (spikes.has(sample) or kept.any(low => low.start <= sample < low.start + low.length))
+    })
+
     var value = 0
     for bit in reverse 1..=frame.data_bits {
       value = 2 * value + if levels[bit] { 1 } else { 0 }
@@ -533,7 +560,9 @@ fn model_reading(stretches: [Stretch], end: Samples, settings: Settings) -> Read
     events.push(Event { start, kind })
     stop_sample = samples[samples.size - 1]
     stop_samples.push(stop_sample)
-    if stop_sample >= end or cut.any(from => stop_sample >= from) { unfinished.push(start) }
+    if stop_sample >= end or cut.any(from => stop_sample >= from) or undecided.has(stop_sample) {
+      unfinished.push(start)
+    }
   }
 
   held_from = unfinished.min() else Int.max_value()
@@ -714,6 +743,11 @@ test "spikes in a frame's low bits never change it, one at a time or all togethe
   }
 
   expect read_frames(1, noisy, 1000, _ => settings) == sent
+}
+
+// README.md warns of this.
+test "a spike early in a start bit can still spoil a byte" {
+  expect events_of_h([(100, 4), (105, 35)]) == [(100, :false_start), (105, :good(164))]
 }
 
 // README.md warns of this.

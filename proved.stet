@@ -393,11 +393,17 @@ pub proof fn spike_is_never_a_stop_bit(
         event.kind is not :good(_) | :parity_error(_)
       }
     }
+  } by {
+    spec line = line_of(settings, stretches)
+    joins_into_a_line(stretches, end)
+    spikes.a_stop_bit_is_high(settings, line, end, 0, -1)
+    spikes.a_spike_is_read_as_low(settings, runs, end, at)
   }
 }
 
-// A recording with no break in it is read, and held back, as if there were no rule on spikes.
-pub proof fn spikes_only_matter_after_a_break(
+// In a recording with no break in it, spikes only change how a frame's bits are read, and how long
+// it waits for its stop bit. The same stretches open frames or are false starts.
+pub proof fn spikes_only_change_how_bits_are_read(
   settings: Settings,
   stretches: [Stretch],
   end: Samples,

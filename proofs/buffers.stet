@@ -1,8 +1,8 @@
 // Why a recording that's read in two buffers gives what it does whole.
 import ../lowline {
-  Settings, Stretch, bits_of, covers_frame, due_from, end_of, is_line, is_low, is_readable,
-  is_recording, is_unfinished, is_within_half_a_bit, line_of, offset_of, preceded, reaches,
-  stop_bit_of,
+  Settings, Stretch, awaits_spike, bits_of, covers_frame, due_from, end_of, is_line, is_low,
+  is_readable, is_recording, is_unfinished, is_within_half_a_bit, line_of, offset_of, preceded,
+  reaches, stop_bit_of,
 }
 import ./breaks
 import ./joining
@@ -42,7 +42,7 @@ spec fn is_continued(line: [Stretch], cut: Int, kept: Int, rest: [Stretch], end:
     and is_line(line, cut)
     and is_line(line[..kept] + rest, end)
     and if kept < line.size {
-      rest.size > 0 and rest[0].start == line[kept].start
+      rest.size > 0 and rest[0].start == line[kept].start and rest[0].length >= line[kept].length
     } else {
       rest.size == 0 or rest[0].start >= cut
     }
@@ -68,6 +68,7 @@ proof fn finished_frames_stop_first(
 
   claim at <= kept and stop_sample < held_from(line, cut, kept)
   claim every i in at..kept { not reaches(settings, line[i], cut) }
+  claim kept == line.size or line[kept].length > settings.glitch_limit or end_of(line[kept]) == cut
 
   if at < line.size {
     spec next_stop = line[at].start + offset_of(settings, stop_bit_of(settings.frame))
@@ -92,6 +93,10 @@ proof fn a_finished_frame_is_read_alike(
 
   require is_continued(line, cut, kept, rest, end), stop_sample < held_from(line, cut, kept)
   require every i in 0..kept { not reaches(settings, line[i], cut) }
+  require not awaits_spike(settings, line, cut, stop_sample)
+  require kept == line.size
+    or line[kept].length > settings.glitch_limit
+    or end_of(line[kept]) == cut
 
   claim bits_of(settings, whole, start) == bits_of(settings, line, start)
   claim not is_unfinished(settings, whole, end, stop_sample)

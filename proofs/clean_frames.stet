@@ -111,6 +111,35 @@ proof fn a_bit_is_recorded(traffic: Traffic, n: Int, bit: Int, sample: Int) {
   }
 }
 
+// A high bit lasts longer than a spike, and no stretch has any of it.
+proof fn a_high_bit_is_no_spike(traffic: Traffic, n: Int, bit: Int) {
+  require is_clean(traffic), 0 <= n < traffic.sent.size, 0 <= bit <= stop_bit(traffic)
+  require not is_low_bit(traffic, n, bit)
+
+  spec from = first_sample(traffic, n, bit)
+  spec to = first_sample(traffic, n, bit + 1)
+
+  claim to - from > traffic.settings.glitch_limit and to <= traffic.end
+  claim every at in 0..traffic.line.size {
+    end_of(traffic.line[at]) <= from or to <= traffic.line[at].start
+  }
+
+  bits_are_in_order(traffic, n, bit, n, bit + 1)
+  sender.a_bit_is_no_false_start(
+    traffic.settings,
+    traffic.timing,
+    traffic.sent[n].time,
+    bit,
+    to - from,
+  )
+  prove every at in 0..traffic.line.size {
+    end_of(traffic.line[at]) <= from or to <= traffic.line[at].start
+  } by {
+    spec sample = max(from, traffic.line[at].start)
+    if sample < to { a_bit_is_recorded(traffic, n, bit, sample) }
+  }
+}
+
 // Whether the stretch lies among frame n's bits before its stop bit, and is neither noise nor a
 // break.
 spec fn is_part_of(stretch: Stretch, traffic: Traffic, n: Int) -> Bool {
@@ -217,6 +246,13 @@ proof fn a_frame_is_read_as_sent(traffic: Traffic, n: Int) {
   claim not is_unfinished(settings, traffic.line, traffic.end, stop_sample_of(traffic, n))
 
   the_stop_sample_is_in_the_stop_bit(traffic, n)
+  sender.each_bit_is_read_while_it_lasts(
+    settings,
+    traffic.timing,
+    traffic.sent[n].time,
+    stop_bit(traffic),
+  )
+  a_high_bit_is_no_spike(traffic, n, stop_bit(traffic))
   prove every at in 0..traffic.line.size {
     traffic.line[at].length > settings.glitch_limit
       and not reaches(settings, traffic.line[at], traffic.end)
@@ -231,6 +267,7 @@ proof fn a_frame_is_read_as_sent(traffic: Traffic, n: Int) {
     spec sample = start + offset_of(settings, i + 1)
     sender.each_bit_is_read_while_it_lasts(settings, traffic.timing, traffic.sent[n].time, i + 1)
     a_bit_is_recorded(traffic, n, i + 1, sample)
+    if not is_low_bit(traffic, n, i + 1) { a_high_bit_is_no_spike(traffic, n, i + 1) }
   }
 }
 

@@ -29,7 +29,9 @@ pub proof fn a_recording_makes_a_line(settings: Settings, stretches: [Stretch], 
   claim is_line(line, end)
     and is_apart(settings, line)
     and (line.size == 0) == (stretches.size == 0)
-  claim if stretches.size > 0 { line[0].start == stretches[0].start }
+  claim if stretches.size > 0 {
+    line[0].start == stretches[0].start and line[0].length >= stretches[0].length
+  }
 
   joins_into_a_line(stretches, end)
   bridges_into_a_line(settings, joined(stretches), end)

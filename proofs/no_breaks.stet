@@ -1,6 +1,6 @@
-// Why a recording with no break in it is read as if there were no rule on spikes.
+// Why a recording with no break in it has its stretches judged as if there were no rule on spikes.
 import ../lowline {
-  Due, Event, Settings, Stretch, bits_of, covers_frame, due_from, end_of, is_readable,
+  Due, Event, Settings, Stretch, awaits_spike, bits_of, covers_frame, due_from, end_of, is_readable,
   is_within_half_a_bit, kind_of, offset_of, preceded, stop_bit_of,
 }
 
@@ -8,8 +8,9 @@ pub spec fn has_no_break(settings: Settings, runs: [Stretch]) -> Bool {
   every run in runs { not covers_frame(settings, run.length) }
 }
 
-// What's due by the rules on frames alone, which know nothing of breaks or spikes. It repeats
-// due_from on purpose, so that a change to how breaks are read can't change both.
+// What's due by the rules on frames alone, which know nothing of breaks, and only look at spikes to
+// read a frame's bits or to wait for its stop bit. It repeats due_from on purpose, so that a change
+// to how breaks are read can't change both.
 pub spec fn frames_due_from(
   settings: Settings,
   runs: [Stretch],
@@ -31,7 +32,9 @@ pub spec fn frames_due_from(
   }
 
   next_stop = start + offset_of(settings, stop_bit_of(settings.frame))
-  if next_stop >= end or any run in runs { end_of(run) == end and run.start <= next_stop } {
+  if next_stop >= end
+      or awaits_spike(settings, runs, end, next_stop)
+      or any run in runs { end_of(run) == end and run.start <= next_stop } {
     return unfinished
   }
 

@@ -35,7 +35,10 @@ pub proof fn bridges_into_a_line(settings: Settings, runs: [Stretch], end: Int) 
 
   claim is_line(line, end) and is_apart(settings, line) and (line.size == 0) == (runs.size == 0)
   claim if runs.size > 0 {
-    line[0].start == runs[0].start and end_of(line[line.size - 1]) == end_of(runs[runs.size - 1])
+    line[0].start == runs[0].start
+      and line[0].length >= runs[0].length
+      and end_of(line[line.size - 1]) == end_of(runs[runs.size - 1])
+      and line[line.size - 1].length >= runs[runs.size - 1].length
   }
 
   if runs.size > 0 { bridges_into_a_line(settings, runs[..runs.size - 1], end) }
@@ -50,6 +53,7 @@ pub proof fn joins_into_a_line(stretches: [Stretch], end: Int) {
   claim is_line(line, end) and (line.size == 0) == (stretches.size == 0)
   claim if stretches.size > 0 {
     line[0].start == stretches[0].start
+      and line[0].length >= stretches[0].length
       and end_of(line[line.size - 1]) == end_of(stretches[stretches.size - 1])
   }
 

@@ -1,7 +1,8 @@
-// Why a noisy break is logged once, and spikes never make a break of shorter stretches.
+// Why a noisy break is logged once, and spikes never make a stop bit, or a break of shorter
+// stretches.
 import ../lowline {
-  Event, Settings, Stretch, bridged, bridges_into_a_line, covers_frame, due_from, end_of, is_line,
-  is_readable,
+  Event, Settings, Stretch, bridged, bridges_into_a_line, covers_frame, due_from, end_of,
+  is_in_spike, is_line, is_low, is_readable, offset_of, stop_bit_of,
 }
 
 // Whether the first of these runs of low samples lasts a whole frame, and only spikes part the
@@ -95,4 +96,47 @@ pub proof fn breaks_never_overlap(
       if events[i].kind is :break(length) { events[i].start + length < events[j].start }
     }
   }
+}
+
+pub proof fn a_stop_bit_is_high(
+  settings: Settings,
+  line: [Stretch],
+  end: Int,
+  at: Int,
+  stop_sample: Int,
+) {
+  require is_readable(settings), 0 <= at <= line.size
+  decreases line.size - at
+
+  spec stop_offset = offset_of(settings, stop_bit_of(settings.frame))
+
+  claim every event in due_from(settings, line, end, at, stop_sample).events {
+    if event.kind is :good(_) | :parity_error(_) {
+      not is_low(settings, line, event.start + stop_offset)
+        and not is_in_spike(settings, line, event.start + stop_offset)
+    }
+  }
+
+  if at < line.size {
+    a_stop_bit_is_high(settings, line, end, at + 1, stop_sample)
+    a_stop_bit_is_high(settings, line, end, at + 1, line[at].start + stop_offset)
+  }
+}
+
+// A spike between two runs that aren't glitches is part of a break, or else is still such a spike.
+pub proof fn a_spike_is_read_as_low(settings: Settings, runs: [Stretch], end: Int, at: Int) {
+  require is_line(runs, end), end <= Int.max_value()
+  require 0 <= at < runs.size - 1, runs[at + 1].start - end_of(runs[at]) <= settings.glitch_limit
+  require min(runs[at].length, runs[at + 1].length) > settings.glitch_limit
+  decreases runs.size
+
+  spec line = bridged(settings, runs)
+
+  claim every sample in end_of(runs[at])..runs[at + 1].start {
+    is_low(settings, line, sample) or is_in_spike(settings, line, sample)
+  }
+
+  spec fewer = runs[..runs.size - 1]
+  bridges_into_a_line(settings, fewer, end)
+  if at < fewer.size - 1 { a_spike_is_read_as_low(settings, fewer, end, at) }
 }
