@@ -50,6 +50,8 @@ fn main() {
 ## Reading frames
 `read_frames` also takes the recording's *end*, which is the first sample not yet recorded. It returns the events in order of their starts, and holds back the stretches that the end may have cut. Put those in front of the next buffer's stretches, and let the sample numbers run on.
 
+**A buffer must have every low sample before its end.** So cut a stretch that's still going on at the end, and give the rest of it in the next buffer. `read_frames` can't know of a stretch that it wasn't given, so it doesn't refuse that buffer. It takes the line for high there, and can give good bytes that nobody sent. For example, with each stretch as (start, length) on the port below, (0, 10) (50, 60) is one framing error. If a buffer ends at 100, it must have (0, 10) (50, 50), and the next (100, 10). A tool that keeps (50, 60) for the next buffer gets good 255 and good 224.
+
 ```stet
 import serial/lowline { FrameShape, Samples, Settings, Stretch }
 

@@ -291,6 +291,11 @@ test "a frame that the end cuts is held back, and read with the next buffer" {
   expect events_of([(200, 10), (220, 10), (230, 10), (250, 10), (280, 10)]) == [(200, :good(105))]
 }
 
+test "so is a frame whose last stretch is cut at the end" {
+  expect is_all_held_back([(0, 10), (50, 50)], 100)
+  expect events_of([(0, 10), (50, 50), (100, 10)]) == [(0, :framing_error(15))]
+}
+
 test "so is a break" {
   expect is_all_held_back([(0, 60)], 60)
   expect events_of([(0, 60), (60, 60)]) == [(0, :break(120))]
@@ -743,6 +748,13 @@ test "spikes in a frame's low bits never change it, one at a time or all togethe
   }
 
   expect read_frames(1, noisy, 1000, _ => settings) == sent
+}
+
+// README.md warns of this.
+test "a stretch that's handed over only once it has ended is misread, and isn't refused" {
+  expect events_of([(0, 10), (50, 60)]) == [(0, :framing_error(15))]
+  expect events_of([(0, 10)], 100) == [(0, :good(255))]
+  expect events_of([(50, 60)]) == [(50, :good(224))]
 }
 
 // README.md warns of this.
