@@ -368,6 +368,28 @@ test "what's held back is joined, and keeps its glitches" {
     == lows([(10, 10), (30, 1), (40, 0)])
 }
 
+test "a stretch of length 0 doesn't join two breaks, or lengthen one" {
+  expect events_of([(0, 100), (103, 0), (106, 100)]) == [(0, :break(100)), (106, :break(100))]
+  expect events_of([(0, 100), (103, 0)]) == [(0, :break(100))]
+}
+
+test "nor is it held back, or taken for a glitch next to a spike" {
+  expect events_of([(1000, 0)]) == []
+  expect events_of_h([(100, 15), (115, 0), (116, 24)]) == [(100, :good(72))]
+  expect events_of_h([(100, 14), (115, 0), (117, 23)]) == [(100, :good(72))]
+}
+
+test "it's still refused if it's out of place, counts in a position, and is a glitch to classify" {
+  expect reading_of([(0, 10), (5, 0)]) fails Refused { port: 1, reason: :misplaced_stretch(1) }
+  expect reading_of([(0, 0), (0, 10), (9, 10)]) fails Refused {
+    port: 1,
+    reason: :misplaced_stretch(2),
+  }
+
+  expect reading_of([(10, 0), (5, 10)]) fails Refused { port: 1, reason: :misplaced_stretch(1) }
+  expect classify(1, lows([(103, 0)]), _ => ten_x).verdicts == [:glitch]
+}
+
 test "the end can be the largest Int" {
   most = Int.max_value()
   expect is_all_held_back([(most - 20, 10)], most)
