@@ -422,6 +422,23 @@ pub proof fn spikes_only_change_how_bits_are_read(
   }
 }
 
+// A stretch of length 0 has no low sample, so it's never held back, and a recording that's accepted
+// is read just as it is without any.
+pub proof fn stretches_of_length_0_never_matter(
+  settings: Settings,
+  stretches: [Stretch],
+  others: [Stretch],
+  end: Samples,
+) {
+  require others == stretches.filter(stretch => stretch.length > 0)
+
+  claim if read_frames(0, stretches, end, _ => settings) returns reading {
+    read_frames(0, others, end, _ => settings) returns without
+      and reading == without
+      and every stretch in reading.held_back { stretch.length > 0 }
+  }
+}
+
 // Cutting a recording in two, anywhere, changes neither its events nor what's held back at its end.
 // That covers any number of buffers, since two then give just what one that's as long would.
 pub proof fn buffers_are_read_as_the_whole(
