@@ -2,9 +2,10 @@
 
 ## Open questions about the spec
 - Is the length in case 1 of the ticket on stuck lines a slip? For (50, 999950) and (1000000, 50), it asks for a break at 50 of length 1,000,050. That's the sample where the break ends. `read_frames` gives 1,000,000, which is how long the line was low, and is how the ticket's other cases count.
+- Should (10, 0) (5, 10) be refused? It is, at position 1, since the two are out of order and a stretch of length 0 is still refused if it's out of place. But it's the second that's named, and if the first weren't there, it would be accepted.
 
 ## Rules that must always hold
-`read_frames` joins stretches before it judges them: first those that touch, and then a break and each stretch that follows it after a spike. A spike is high line that lasts no longer than the glitch limit. So for that call, rules 1, 2 and 10 are about the joined stretches.
+`read_frames` leaves out stretches of length 0, and joins the rest before it judges them: first those that touch, and then a break and each stretch that follows it after a spike. A spike is high line that lasts no longer than the glitch limit. So for that call, rules 1, 2 and 10 are about the joined stretches.
 
 1. A stretch is a break exactly when it covers a whole frame: the start bit, the data bits, any parity bit and the stop bits. One sample short is never a break.
 2. A stretch no longer than the port's glitch limit is always a glitch, and a longer one never is.
@@ -25,7 +26,8 @@
 
 ## Other rules
 - `classify` judges each stretch alone, by its length. It doesn't join, sort or refuse stretches that touch, overlap or are out of order.
-- A stretch of length 0 is a glitch. To `read_frames` it still has a place: it can touch another stretch, be joined to a break and so move its end, be refused, or reach the end and be held back.
+- To `classify`, a stretch of length 0 is a glitch.
+- The stretches on the two sides of a spike are those right next to it. A glitch in high line makes two spikes of it, and neither is read as low, however short they are together.
 - A port is refused if its frame time is more samples than an Int can hold.
 - A port with bad settings is refused even when there are no stretches.
 - A port that the lookup doesn't know is refused, and a failure of the lookup reaches the caller as it is.

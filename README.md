@@ -89,6 +89,8 @@ fn main() {
 
 demo/main.stet is a longer example, which logs breaks and open breaks, counts errors and handles refusals.
 
+A stretch of length 0 is read as if it weren't there, and is never held back. It's still refused if it's out of place, and counts in a refusal's position.
+
 Stretches that touch are joined first, and then so are the pieces of a noisy break. Any glitch that's left counts as high line, and gives no event. Each event has a start, and one of these kinds:
 
 | Kind | What it is |
@@ -132,6 +134,7 @@ Of `read_frames`, for all settings, stretches and ends:
 - Every break event begins with a whole frame of low line, with no spike in it. So a break's pieces before that are read as frames, and can still come back as good bytes if a spike is next to a glitch. A break whose pieces are all shorter than a frame isn't logged as a break.
 - No frame is good, or a parity error, if its stop sample is in a spike between two stretches that aren't glitches.
 - In a recording with no break in it, spikes only change how a frame's bits are read, and how long it waits for its stop bit. The same stretches open frames or are false starts.
+- A recording that's accepted is read just as it is without its stretches of length 0, and none of those is held back.
 - Reading a recording in two buffers, cut anywhere, gives the same events as reading it whole, and the same held-back stretches and open break at its end. More buffers follow from that, one cut at a time, and are also tested.
 - Unless the lookup fails, a call is refused exactly when one of the reasons above applies. It gives the first such reason, with the right position for a stretch.
 

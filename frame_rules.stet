@@ -48,17 +48,20 @@ pub spec fn names_first_misplaced(reason: Reason, stretches: [Stretch], end: Int
     and not is_recording(stretches[..position + 1], end)
 }
 
-// Whether the stretches are in order, with none touching another or running past the end.
+// Whether the stretches are in order, and none is empty, touches another or runs past the end.
 pub spec fn is_line(line: [Stretch], end: Int) -> Bool {
   every j in 0..line.size {
-    end_of(line[j]) <= end and every i in 0..j { end_of(line[i]) < line[j].start }
+    line[j].length > 0
+      and end_of(line[j]) <= end
+      and every i in 0..j { end_of(line[i]) < line[j].start }
   }
 }
 
-// The stretches, with those that touch made one.
+// The stretches, with those of length 0 left out, and those that touch made one.
 pub spec fn joined(stretches: [Stretch]) -> [Stretch] {
   last = stretches.last() else return []
-  extended(joined(stretches[..stretches.size - 1]), last)
+  line = joined(stretches[..stretches.size - 1])
+  if last.length == 0 { line } else { extended(line, last) }
 }
 
 pub spec fn extended(line: [Stretch], next: Stretch) -> [Stretch] {

@@ -90,8 +90,8 @@ fn Settings.half_bit(self) -> Samples {
   @sample_rate / @baud_rate / 2
 }
 
-// Returns the stretches with each joined to the one before if that reaches it, or refuses the first
-// that's out of place.
+// Returns the stretches with each joined to the one before if that reaches it, and without those of
+// length 0, or refuses the first that's out of place.
 fn Receiver.join(self, port: Int, stretches: [Stretch], end: Samples) -> List<Stretch>
     fails Refused {
   claim succeeds == is_recording(stretches, end)
@@ -106,28 +106,22 @@ fn Receiver.join(self, port: Int, stretches: [Stretch], end: Samples) -> List<St
   var line = List<Stretch>(), previous_end: Samples = 0
   for position, stretch in stretches {
     invariant line == line_of(@settings, stretches[..position])
-
-    // The line ends where the last of the stretches so far does.
-    invariant if position == 0 {
-      previous_end == 0
-    } else {
-      line.size > 0
-        and previous_end == end_of(line[line.size - 1])
-        and previous_end == end_of(stretches[position - 1])
-    }
+    invariant previous_end == if position == 0 { 0 } else { end_of(stretches[position - 1]) }
+    invariant is_line(line, previous_end)
 
     if stretch.start < previous_end or stretch.length > end - stretch.start {
       fail Refused { port, reason: :misplaced_stretch(position) }
     }
 
+    previous_end = stretch.end()
     proof one_pass_is_enough(@settings, stretches[..position + 1], end)
+    if stretch.length == 0 { continue }
+
     if line.last() is some(last) and @reaches(last, stretch.start) {
       line[line.size - 1].length = stretch.end() - last.start
     } else {
       line.push(stretch)
     }
-
-    previous_end = stretch.end()
   }
 
   line

@@ -8,7 +8,7 @@ fn lows(pairs: [(Samples, Samples)]) -> List<Stretch> {
 test "stretches that touch are joined, and the rest are left apart" {
   expect Receiver.new(1, ten_x)
       .join(1, lows([(0, 10), (10, 0), (10, 5), (16, 4), (20, 1), (30, 0)]), 30)
-    == lows([(0, 15), (16, 5), (30, 0)])
+    == lows([(0, 15), (16, 5)])
 }
 
 test "the first stretch that starts too early or runs past the end is refused" {
@@ -184,7 +184,8 @@ test "the longest spike is the glitch limit" {
 
 test "a break takes in pieces of any length, and a glitch takes in none" {
   expect events_of([(0, 100), (102, 2), (107, 20), (130, 1)]) == [(0, :break(131))]
-  expect events_of([(0, 100), (103, 0), (106, 10)]) == [(0, :break(116))]
+  expect events_of([(0, 100), (103, 1), (107, 9)]) == [(0, :break(116))]
+  expect events_of([(0, 100), (103, 0), (106, 10)]) == [(0, :break(100)), (106, :good(255))]
   expect events_of([(0, 100), (104, 2), (107, 20)]) == [(0, :break(100)), (107, :good(254))]
 }
 
@@ -365,7 +366,7 @@ test "a frame is finished once the level at its stop sample is known" {
 
 test "what's held back is joined, and keeps its glitches" {
   expect reading_of([(0, 2), (10, 4), (14, 6), (30, 1), (40, 0)], 40).held_back
-    == lows([(10, 10), (30, 1), (40, 0)])
+    == lows([(10, 10), (30, 1)])
 }
 
 test "a stretch of length 0 doesn't join two breaks, or lengthen one" {
@@ -485,18 +486,15 @@ fn stretches_in(noise: Noise) -> (List<Stretch>, Samples) {
 
 // The model below is slow, and calls none of the package's code.
 
-// Marks each stretch on a scale of half samples, where two that touch share a mark.
+// Marks each low sample, and returns the runs of marks.
 fn model_runs(stretches: [Stretch], end: Samples) -> List<Stretch> {
-  var is_marked = List.filled(2 * end + 2, false), line = List<Stretch>(), run = 0
+  var is_marked = List.filled(end + 1, false), line = List<Stretch>(), run = 0
   for Stretch { start, length } in stretches {
-    for mark in 2 * start..=2 * (start + length) { is_marked[mark] = true }
+    for mark in start..start + length { is_marked[mark] = true }
   }
 
   for mark in 0..is_marked.size {
-    if run > 0 and not is_marked[mark] {
-      line.push(Stretch { start: (mark - run) / 2, length: run / 2 })
-    }
-
+    if run > 0 and not is_marked[mark] { line.push(Stretch { start: mark - run, length: run }) }
     run = if is_marked[mark] { run + 1 } else { 0 }
   }
 
@@ -679,11 +677,14 @@ test "a break with any spikes in it is logged once, whole or in buffers" (
 ) {
   settings = port.settings()
   var last_end = counted_frame_time(settings)
-  var stretches = lows([(0, last_end)])
+  var stretches = lows([(0, last_end)]), spike = 0
   for (high, low) in pieces {
-    spike = high.samples() % (settings.glitch_limit + 1)
+    // A spike goes on past a piece of length 0.
+    spike += high.samples() % (settings.glitch_limit - spike + 1)
     stretches.push(Stretch { start: last_end + spike, length: low.samples() })
+    if low.samples() == 0 { continue }
     last_end += spike + low.samples()
+    spike = 0
   }
 
   end = last_end + settings.glitch_limit + 1

@@ -436,6 +436,10 @@ pub proof fn stretches_of_length_0_never_matter(
     read_frames(0, others, end, _ => settings) returns without
       and reading == without
       and every stretch in reading.held_back { stretch.length > 0 }
+  } by {
+    joining.joining_leaves_out_length_0(stretches, end)
+    joining.a_recording_makes_a_line(settings, stretches, end)
+    breaks.held_back_is_a_tail(settings, line_of(settings, stretches), end, 0, -1)
   }
 }
 

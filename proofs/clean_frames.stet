@@ -39,11 +39,9 @@ pub spec fn is_sent_in_turn(traffic: Traffic) -> Bool {
 
 // Whether the stretches are just the runs of samples that were taken in low bits.
 pub spec fn is_recorded(traffic: Traffic) -> Bool {
-  is_line(traffic.line, traffic.end)
-    and (every stretch in traffic.line { stretch.length > 0 })
-    and every sample in 0..traffic.end {
-      is_covered(traffic.line, sample) == is_sent_low(traffic, sample)
-    }
+  is_line(traffic.line, traffic.end) and every sample in 0..traffic.end {
+    is_covered(traffic.line, sample) == is_sent_low(traffic, sample)
+  }
 }
 
 pub spec fn is_covered(line: [Stretch], sample: Int) -> Bool {

@@ -26,11 +26,10 @@ pub proof fn a_recording_makes_a_line(settings: Settings, stretches: [Stretch], 
 
   spec line = line_of(settings, stretches)
 
-  claim is_line(line, end)
-    and is_apart(settings, line)
-    and (line.size == 0) == (stretches.size == 0)
-  claim if stretches.size > 0 {
-    line[0].start == stretches[0].start and line[0].length >= stretches[0].length
+  claim is_line(line, end) and is_apart(settings, line)
+  claim if line.size > 0 { stretches.size > 0 and stretches[0].start <= line[0].start }
+  claim if stretches.size > 0 and stretches[0].length > 0 {
+    line.size > 0 and line[0].start == stretches[0].start and line[0].length >= stretches[0].length
   }
 
   joins_into_a_line(stretches, end)
@@ -113,5 +112,18 @@ pub proof fn low_samples_make_one_run(stretches: [Stretch], end: Int, from: Int,
     if runs[i].start <= from < end_of(runs[i]) { to <= end_of(runs[i]) }
   } by {
     if end_of(runs[i]) < to { joining_keeps_a_low_sample(stretches, end, end_of(runs[i])) }
+  }
+}
+
+pub proof fn joining_leaves_out_length_0(stretches: [Stretch], end: Int) {
+  require is_recording(stretches, end)
+  decreases stretches.size
+
+  spec others = stretches.filter(stretch => stretch.length > 0)
+
+  claim joined(others) == joined(stretches) and is_recording(others, end)
+
+  if stretches.last() is some(last) {
+    joining_leaves_out_length_0(stretches[..stretches.size - 1], last.start)
   }
 }

@@ -15,7 +15,9 @@ pub proof fn one_pass_is_enough(settings: Settings, stretches: [Stretch], end: I
   spec next = stretches[stretches.size - 1]
 
   claim line_of(settings, stretches)
-    == if line.last() is some(last) and reaches(settings, last, next.start) {
+    == if next.length == 0 {
+      line
+    } else if line.last() is some(last) and reaches(settings, last, next.start) {
       stretched(line, next)
     } else {
       line + [next]
@@ -50,11 +52,15 @@ pub proof fn joins_into_a_line(stretches: [Stretch], end: Int) {
 
   spec line = joined(stretches)
 
-  claim is_line(line, end) and (line.size == 0) == (stretches.size == 0)
-  claim if stretches.size > 0 {
-    line[0].start == stretches[0].start
-      and line[0].length >= stretches[0].length
-      and end_of(line[line.size - 1]) == end_of(stretches[stretches.size - 1])
+  claim is_line(line, end)
+  claim if line.size > 0 {
+    stretches.size > 0
+      and stretches[0].start <= line[0].start
+      and end_of(line[line.size - 1]) <= end_of(stretches[stretches.size - 1])
+  }
+
+  claim if stretches.size > 0 and stretches[0].length > 0 {
+    line.size > 0 and line[0].start == stretches[0].start and line[0].length >= stretches[0].length
   }
 
   if stretches.size > 0 { joins_into_a_line(stretches[..stretches.size - 1], end) }
