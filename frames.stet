@@ -114,9 +114,10 @@ fn Receiver.join(self, port: Int, stretches: [Stretch], end: Samples) -> List<St
     }
 
     previous_end = stretch.end()
-    proof one_pass_is_enough(@settings, stretches[..position + 1], end)
     if stretch.length == 0 { continue }
 
+    // The rules join touching stretches before they bridge spikes, which comes to the same.
+    proof one_pass_is_enough(@settings, stretches[..position + 1], end)
     if line.last() is some(last) and @reaches(last, stretch.start) {
       line[line.size - 1].length = stretch.end() - last.start
     } else {

@@ -347,7 +347,6 @@ pub proof fn open_break_is_the_held_back_break(
       == (reading.held_back.has(stretch) and covers_frame(settings, stretch.length))
   } by {
     spec line = line_of(settings, stretches)
-    joining.a_recording_makes_a_line(settings, stretches, end)
     breaks.held_back_is_a_tail(settings, line, end, 0, -1)
     breaks.nothing_is_held_back_after_a_break(settings, line, end, 0, -1)
   }
@@ -438,7 +437,6 @@ pub proof fn stretches_of_length_0_never_matter(
       and every stretch in reading.held_back { stretch.length > 0 }
   } by {
     joining.joining_leaves_out_length_0(stretches, end)
-    joining.a_recording_makes_a_line(settings, stretches, end)
     breaks.held_back_is_a_tail(settings, line_of(settings, stretches), end, 0, -1)
   }
 }

@@ -122,7 +122,6 @@ proof fn a_high_bit_is_no_spike(traffic: Traffic, n: Int, bit: Int) {
     end_of(traffic.line[at]) <= from or to <= traffic.line[at].start
   }
 
-  bits_are_in_order(traffic, n, bit, n, bit + 1)
   sender.a_bit_is_no_false_start(
     traffic.settings,
     traffic.timing,
@@ -243,13 +242,8 @@ proof fn a_frame_is_read_as_sent(traffic: Traffic, n: Int) {
   claim bits_of(settings, traffic.line, start) == sent_bits(settings.frame, traffic.sent[n].value)
   claim not is_unfinished(settings, traffic.line, traffic.end, stop_sample_of(traffic, n))
 
+  // The stop bit is read while it lasts, and is too long for the frame to wait on a spike.
   the_stop_sample_is_in_the_stop_bit(traffic, n)
-  sender.each_bit_is_read_while_it_lasts(
-    settings,
-    traffic.timing,
-    traffic.sent[n].time,
-    stop_bit(traffic),
-  )
   a_high_bit_is_no_spike(traffic, n, stop_bit(traffic))
   prove every at in 0..traffic.line.size {
     traffic.line[at].length > settings.glitch_limit
@@ -302,6 +296,8 @@ proof fn the_next_stretch_is_in_turn(traffic: Traffic, n: Int, at: Int, stop_sam
     )
     a_bit_is_recorded(traffic, n, 0, first_sample(traffic, n, 0))
     the_stop_sample_is_in_the_stop_bit(traffic, n)
+
+    // Frame n's start bit was recorded, so a stretch that has it is still to come.
     prove at < traffic.line.size and traffic.line[at].start <= first_sample(traffic, n, 0)
   }
 

@@ -63,7 +63,6 @@ pub proof fn joining_resumes(
     joining_resumes(settings, first, cut, kept, fewer, end)
     one_pass_is_enough(settings, first + second, end)
     one_pass_is_enough(settings, line[kept..] + second, end)
-    a_recording_makes_a_line(settings, line[kept..] + fewer, end)
   }
 }
 
@@ -96,7 +95,6 @@ proof fn joining_keeps_a_low_sample(stretches: [Stretch], end: Int, sample: Int)
   claim is_covered(joined(stretches), sample)
 
   spec fewer = stretches[..stretches.size - 1]
-  joins_into_a_line(fewer, end)
   if is_covered(fewer, sample) { joining_keeps_a_low_sample(fewer, end, sample) }
 }
 
@@ -107,7 +105,6 @@ pub proof fn low_samples_make_one_run(stretches: [Stretch], end: Int, from: Int,
 
   spec runs = joined(stretches)
   joins_into_a_line(stretches, end)
-  joining_keeps_a_low_sample(stretches, end, from)
   prove every i in 0..runs.size {
     if runs[i].start <= from < end_of(runs[i]) { to <= end_of(runs[i]) }
   } by {

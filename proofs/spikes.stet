@@ -137,6 +137,5 @@ pub proof fn a_spike_is_read_as_low(settings: Settings, runs: [Stretch], end: In
   }
 
   spec fewer = runs[..runs.size - 1]
-  bridges_into_a_line(settings, fewer, end)
   if at < fewer.size - 1 { a_spike_is_read_as_low(settings, fewer, end, at) }
 }
