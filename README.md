@@ -151,7 +151,7 @@ The proofs don't cover your lookup's own code, which may still panic, hang or re
 - **By the compiler:** a lookup can't change the settings. test/readonly_lookup.sh expects it to refuse one that edits a Map, one that edits a provider and one that writes a file.
 - **At run time:** a number's range, where your code builds the value. test/out_of_range.sh expects the panic for each field, and for a recording's end.
 - **Only tested:**
-  - That the time `read_frames` takes grows in step with the number of stretches. test/large_recording.sh gives it eight kinds of recording, of two million stretches each, and only rules out growth that's much steeper.
+  - That the time `read_frames` takes grows in step with the number of stretches. test/large_recording.sh gives it ten kinds of recording, of two million stretches each, and only rules out growth that's much steeper.
   - That frame_rules.stet matches the rules under Reading frames. `read_frames` is compared with a separate, slow model on generated noise, and reads frames from a simulated line.
   - That frames come back as sent with spikes anywhere in their low bits, other than early in a start bit or next to a glitch.
   - A refusal's message.

@@ -40,3 +40,5 @@ gives '1 events, 1 held back'        10        200 200  # Stretches that all tou
 gives '1 events, 1 held back'        10        200 199  # One break that's full of spikes
 gives '1 events, 0 held back'        2000000   9   2    # One frame that's full of glitches
 gives '0 events, 2000000 held back'  100000000 9   2    # The same, cut by the end
+gives '1999999 events, 1 held back'  10        96  95   # Frames whose stop bits are spikes
+gives '111112 events, 0 held back'   2000000   9   8    # A frame full of spikes, then false starts
