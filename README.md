@@ -104,7 +104,7 @@ Stretches that touch are joined first, and then so are the pieces of a noisy bre
 - **Noisy breaks.** A *spike* is high line that lasts no longer than the glitch limit. A stretch that follows a break after a spike is joined to that break, whatever its length, and so is the next such stretch, and so on. That gives one break event, with the first piece's start and a length that includes the spikes. Only a stretch that has already been low for a whole frame takes in others, so shorter ones never add up to a break across a spike. With a glitch limit of 0, there are no spikes.
 - **Frames.** A stretch that isn't a glitch or a break belongs to the latest frame if it starts at or before that frame's *stop sample*, where its first stop bit is read. Otherwise it opens a frame, or is a false start. The start bit is bit 0, and bit k is read (k + ½) × sample rate ÷ baud rate samples after the frame's start, rounded down. Low is 0. The data bits come lowest first, then any parity bit. Even and odd count the ones in the data and parity bits together, mark is 1, and space is 0.
 - **Spikes in a frame.** A data, parity or stop bit that's read in a spike is low, if the joined stretches on both sides of that spike are longer than the glitch limit. So a frame whose stop bit is only such a spike is a framing error. This only changes how bits are read, and not which stretches open frames or are false starts.
-- **Held back.** A stretch that reaches the end is unfinished. So is a break that ends no more than the glitch limit before it, since the high line may be a spike. So is a frame whose stop sample isn't before the end, or is at or after an unfinished stretch's start, or could still be put in such a spike by later samples. From the earliest unfinished start on, stretches give no event and are held back, joined, glitches included. So a break only gives its event once the line has been high again for longer than the glitch limit.
+- **Held back.** A stretch that reaches the end is unfinished. So is a break that ends no more than the glitch limit before it, since the high line may be a spike. So is a frame whose stop sample isn't before the end, or is at or after an unfinished stretch's start, or is in high line that later samples could still make a spike between two stretches that aren't glitches. From the earliest unfinished start on, stretches give no event and are held back, joined, glitches included. So a break only gives its event once the line has been high again for longer than the glitch limit.
 - **The open break.** If a held-back stretch is already a break, `open_break` has its start and its joined length so far. Otherwise it's none. Log it, or you'll miss a line that stays low, and a break that ends your last buffer. It isn't an event: it comes again with each buffer, with the same start, and gives its one break event once it's over.
 - **Refusals.** The lookup, the ranges and the refusals above apply here too, and the end is at least 0. After those refusals, the first of these that applies is the reason:
   - `:too_many_data_bits`, for more than 9

@@ -137,6 +137,8 @@ fn Receiver.read(self, line: [Stretch], end: Samples) -> Reading {
 
   // A stretch that reaches the end may go on in the next buffer, so nothing is read from its start.
   known_until = if line.last() is some(last) and @reaches(last, end) { last.start } else { end }
+
+  // Nor is a bit read in high line that may yet turn out to be a spike.
   bits_known_until = @undecided_spike(line, end) else known_until
 
   var events = List<Event>(), stop_sample = -1
@@ -167,7 +169,7 @@ fn Receiver.read(self, line: [Stretch], end: Samples) -> Reading {
   @reading(events, [])
 }
 
-// A frame is over before any break that begins in it, so nothing is held back after a break.
+// A break outlasts any frame that it begins in, so only the last held-back stretch can be one.
 fn Receiver.reading(self, take events: List<Event>, held_back: [Stretch]) -> Reading {
   open_break: Stretch? = if held_back.last() is some(last)
       and @thresholds.verdict(last.length) is :break {
