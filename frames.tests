@@ -792,3 +792,90 @@ test "a recording that begins in mid-frame can be misread until the line goes id
   expect events_of(hi[1..] + again)
     == [(150, :good(42)), (250, :good(251)), (500, :good(72)), (600, :good(105))]
 }
+
+// README.md warns of this.
+test "a sender at a lower baud rate can give breaks and no errors" {
+  enter_at_9600: List<(Samples, Samples)> = [(0, 105), (209, 104), (521, 417)]
+  expect events_of(enter_at_9600, 1000, console)
+    == [(0, :break(105)), (209, :break(104)), (521, :break(417))]
+}
+
+// README.md warns of this.
+test "a byte that starts within the glitch limit of a break's end is misread" {
+  expect events_of([(0, 100), (103, 40), (153, 20), (183, 10)])
+    == [(0, :break(143)), (153, :good(250))]
+  expect events_of([(0, 100), (104, 40), (154, 20), (184, 10)])
+    == [(0, :break(100)), (104, :good(72))]
+}
+
+// README.md warns of this.
+test "a glitch just after a break lengthens it, and can make it swallow a start bit" {
+  expect events_of([(0, 130), (139, 40), (189, 20), (219, 10)])
+    == [(0, :break(130)), (139, :good(72))]
+  expect events_of([(0, 130), (133, 3), (139, 40), (189, 20), (219, 10)])
+    == [(0, :break(179)), (189, :good(250))]
+}
+
+// README.md warns of this.
+test "glitches that touch a zero byte count in its length, and can make it a break" {
+  settings = Settings { ..ten_x, glitch_limit: 5 }
+  expect events_of([(100, 90)], 1000, settings) == [(100, :good(0))]
+  expect events_of([(95, 5), (100, 90), (190, 5)], 1000, settings) == [(95, :break(100))]
+}
+
+// README.md warns of this.
+test "a held-back stretch that's kept after a lost buffer gives a good byte that nobody sent" {
+  expect is_all_held_back([(100, 40)], 145)
+
+  // The buffer from 145 to 400 is lost.
+  next: List<(Samples, Samples)> = [(400, 40), (450, 20), (480, 10)]
+  expect events_of(next) == [(400, :good(72))]
+  expect events_of([(100, 40)] + next) == [(100, :good(248)), (400, :good(72))]
+}
+
+test "a break has to cover all of one and a half stop bits" {
+  frame = FrameShape { data_bits: 5, parity: :no_parity, stop_bits: :one_and_a_half }
+  settings = Settings { ..ten_x, frame }
+  expect reading_of([], 1000, settings).frame_time == 75
+  expect events_of([(0, 65)], 1000, settings) == [(0, :good(0))]
+  expect events_of([(0, each(66, 74))], 1000, settings) == [(0, :framing_error(0))]
+  expect events_of([(0, 75)], 1000, settings) == [(0, :break(75))]
+}
+
+test "one reading can have a finished break and an open one" {
+  open = Stretch { start: 104, length: 100 }
+  expect reading_of([(0, 100), (104, 100)], 204) == Reading {
+    frame_time: 100,
+    events: [Event { start: 0, kind: :break(100) }],
+    held_back: [open],
+    open_break: open,
+  }
+}
+
+test "an open break grows with each buffer, and the frame that it began in waits for it" {
+  // Each has its stretches, its end and the open break's length.
+  buffers: List<(List<(Samples, Samples)>, Samples, Samples)> = [
+    ([(0, 10), (50, 100)], 150, 100),
+    ([(152, 48)], 200, 150),
+    ([(203, 1)], 207, 154),
+  ]
+
+  var held_back = List<Stretch>()
+  for (pairs, end, length) in buffers {
+    reading = read_frames(1, held_back + lows(pairs), end, _ => ten_x)
+    expect reading == Reading {
+      frame_time: 100,
+      events: [],
+      held_back: lows([(0, 10), (50, length)]),
+      open_break: Stretch { start: 50, length },
+    }
+
+    held_back = reading.held_back
+  }
+
+  expect read_frames(1, held_back, 208, _ => ten_x) == Reading {
+    frame_time: 100,
+    events: [Event { start: 0, kind: :framing_error(15) }, Event { start: 50, kind: :break(154) }],
+    held_back: [],
+  }
+}
