@@ -81,7 +81,7 @@ pub spec fn line_of(settings: Settings, stretches: [Stretch]) -> [Stretch] {
 pub spec fn bridged(settings: Settings, runs: [Stretch]) -> [Stretch] {
   next = runs.last() else return []
   line = bridged(settings, runs[..runs.size - 1])
-  if line.last() is some(last) and is_spike(settings, last, next.start) {
+  if line.last() is some(last) and is_spike_after_break(settings, last, next.start) {
     stretched(line, next)
   } else {
     line + [next]
@@ -89,7 +89,7 @@ pub spec fn bridged(settings: Settings, runs: [Stretch]) -> [Stretch] {
 }
 
 // Whether the stretch is a break, and high line from its end up to this sample is only a spike.
-pub spec fn is_spike(settings: Settings, stretch: Stretch, sample: Int) -> Bool {
+pub spec fn is_spike_after_break(settings: Settings, stretch: Stretch, sample: Int) -> Bool {
   covers_frame(settings, stretch.length) and sample - end_of(stretch) <= settings.glitch_limit
 }
 
@@ -104,7 +104,7 @@ pub spec fn stretched(line: [Stretch], next: Stretch) -> [Stretch] {
 
 // Whether a later stretch that starts at this sample would be joined to this one.
 pub spec fn reaches(settings: Settings, stretch: Stretch, sample: Int) -> Bool {
-  end_of(stretch) == sample or is_spike(settings, stretch, sample)
+  end_of(stretch) == sample or is_spike_after_break(settings, stretch, sample)
 }
 
 // Whether there's nothing left to join.
@@ -132,7 +132,11 @@ pub spec fn is_low(settings: Settings, line: [Stretch], sample: Int) -> Bool {
 }
 
 // Whether this sample is in a spike between two stretches that aren't glitches.
-pub spec fn is_in_spike(settings: Settings, line: [Stretch], sample: Int) -> Bool {
+pub spec fn is_in_spike_between_non_glitches(
+  settings: Settings,
+  line: [Stretch],
+  sample: Int,
+) -> Bool {
   any i in 0..line.size - 1 {
     end_of(line[i]) <= sample < line[i + 1].start
       and line[i + 1].start - end_of(line[i]) <= settings.glitch_limit
@@ -141,8 +145,14 @@ pub spec fn is_in_spike(settings: Settings, line: [Stretch], sample: Int) -> Boo
   }
 }
 
-// Whether later samples could still make such a spike of high line that starts by this sample.
-pub spec fn awaits_spike(settings: Settings, line: [Stretch], end: Int, sample: Int) -> Bool {
+// Whether there's high line, starting at or before this sample, that later samples could still make
+// a spike between two stretches that aren't glitches.
+pub spec fn awaits_spike_between_non_glitches(
+  settings: Settings,
+  line: [Stretch],
+  end: Int,
+  sample: Int,
+) -> Bool {
   any i in 0..line.size {
     end_of(line[i]) <= sample
       and line[i].length > settings.glitch_limit
@@ -159,7 +169,11 @@ pub spec fn awaits_spike(settings: Settings, line: [Stretch], end: Int, sample: 
 // This bit of the frame that has this start.
 pub spec fn bit_of(settings: Settings, line: [Stretch], start: Int, bit: Int) -> Int {
   sample = start + offset_of(settings, bit)
-  if is_low(settings, line, sample) or is_in_spike(settings, line, sample) { 0 } else { 1 }
+  if is_low(settings, line, sample) or is_in_spike_between_non_glitches(settings, line, sample) {
+    0
+  } else {
+    1
+  }
 }
 
 // The bits that follow a frame's start bit, up to and including its first stop bit.
@@ -200,9 +214,11 @@ pub spec fn kind_of(frame: FrameShape, bits: [Int]) -> EventKind {
 
 // Whether a frame with this stop sample has to wait for the next buffer.
 pub spec fn is_unfinished(settings: Settings, line: [Stretch], end: Int, stop_sample: Int) -> Bool {
-  stop_sample >= end or awaits_spike(settings, line, end, stop_sample) or any i in 0..line.size {
-    reaches(settings, line[i], end) and line[i].start <= stop_sample
-  }
+  stop_sample >= end
+    or awaits_spike_between_non_glitches(settings, line, end, stop_sample)
+    or any i in 0..line.size {
+      reaches(settings, line[i], end) and line[i].start <= stop_sample
+    }
 }
 
 pub spec data Due { events: List<Event>, held_back: List<Stretch> }

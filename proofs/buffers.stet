@@ -1,8 +1,8 @@
 // Why a recording that's read in two buffers gives what it does whole.
 import ../lowline {
-  Settings, Stretch, awaits_spike, bits_of, covers_frame, due_from, end_of, is_line, is_low,
-  is_readable, is_recording, is_unfinished, is_within_half_a_bit, line_of, offset_of, preceded,
-  reaches, stop_bit_of,
+  Settings, Stretch, awaits_spike_between_non_glitches, bits_of, covers_frame, due_from, end_of,
+  is_line, is_readable, is_recording, is_unfinished, is_within_half_a_bit, line_of, offset_of,
+  preceded, reaches, stop_bit_of,
 }
 import ./breaks
 import ./joining
@@ -93,7 +93,7 @@ proof fn a_finished_frame_is_read_alike(
 
   require is_continued(line, cut, kept, rest, end), stop_sample < held_from(line, cut, kept)
   require every i in 0..kept { not reaches(settings, line[i], cut) }
-  require not awaits_spike(settings, line, cut, stop_sample)
+  require not awaits_spike_between_non_glitches(settings, line, cut, stop_sample)
   require kept == line.size
     or line[kept].length > settings.glitch_limit
     or end_of(line[kept]) == cut

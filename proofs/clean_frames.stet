@@ -1,8 +1,7 @@
 // Why clean frames come back as they were sent.
 import ../lowline {
-  Event, FrameShape, Settings, Stretch, bit_of, bits_of, covers_frame, due_from, end_of, is_apart,
-  is_line, is_low, is_readable, is_unfinished, is_within_half_a_bit, offset_of, reaches,
-  stop_bit_of,
+  Event, Settings, Stretch, bit_of, bits_of, covers_frame, due_from, end_of, is_apart, is_line,
+  is_readable, is_unfinished, is_within_half_a_bit, offset_of, reaches, stop_bit_of,
 }
 import ./sender { Timing, edge, is_within_two_percent, sent_bits }
 

@@ -1,7 +1,7 @@
 // Facts about joining stretches.
 import ../lowline {
-  Settings, Stretch, bridged, bridges_into_a_line, covers_frame, end_of, is_apart, is_line,
-  is_recording, joined, joins_into_a_line, line_of, one_pass_is_enough, reaches,
+  Settings, Stretch, bridged, bridges_into_a_line, end_of, is_apart, is_line, is_recording, joined,
+  joins_into_a_line, line_of, one_pass_is_enough, reaches,
 }
 import ./clean_frames { is_covered }
 

@@ -2,7 +2,7 @@
 // stretches.
 import ../lowline {
   Event, Settings, Stretch, bridged, bridges_into_a_line, covers_frame, due_from, end_of,
-  is_in_spike, is_line, is_low, is_readable, offset_of, stop_bit_of,
+  is_in_spike_between_non_glitches, is_line, is_low, is_readable, offset_of, stop_bit_of,
 }
 
 // Whether the first of these runs of low samples lasts a whole frame, and only spikes part the
@@ -113,7 +113,7 @@ pub proof fn a_stop_bit_is_high(
   claim every event in due_from(settings, line, end, at, stop_sample).events {
     if event.kind is :good(_) | :parity_error(_) {
       not is_low(settings, line, event.start + stop_offset)
-        and not is_in_spike(settings, line, event.start + stop_offset)
+        and not is_in_spike_between_non_glitches(settings, line, event.start + stop_offset)
     }
   }
 
@@ -133,7 +133,7 @@ pub proof fn a_spike_is_read_as_low(settings: Settings, runs: [Stretch], end: In
   spec line = bridged(settings, runs)
 
   claim every sample in end_of(runs[at])..runs[at + 1].start {
-    is_low(settings, line, sample) or is_in_spike(settings, line, sample)
+    is_low(settings, line, sample) or is_in_spike_between_non_glitches(settings, line, sample)
   }
 
   spec fewer = runs[..runs.size - 1]
