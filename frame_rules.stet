@@ -57,49 +57,50 @@ pub spec fn is_line(line: [Stretch], end: Int) -> Bool {
   }
 }
 
-// The stretches, with those of length 0 left out, and those that touch made one.
-pub spec fn joined(stretches: [Stretch]) -> [Stretch] {
-  last = stretches.last() else return []
-  line = joined(stretches[..stretches.size - 1])
-  if last.length == 0 { line } else { extended(line, last) }
+// The stretches as they're judged. They're joined in two passes: first those that touch, which
+// gives the runs, and then the pieces of each noisy break.
+pub spec fn joined_stretches(settings: Settings, stretches: [Stretch]) -> [Stretch] {
+  with_breaks_bridged(settings, runs_of(stretches))
 }
 
-pub spec fn extended(line: [Stretch], next: Stretch) -> [Stretch] {
-  if line.last() is some(last) and end_of(last) == next.start and end_of(next) <= Int.max_value() {
-    line[..line.size - 1] + [Stretch { start: last.start, length: end_of(next) - last.start }]
+// The runs of low samples. They're the stretches, with those of length 0 left out, and those that
+// touch made one.
+pub spec fn runs_of(stretches: [Stretch]) -> [Stretch] {
+  next = stretches.last() else return []
+  runs = runs_of(stretches[..stretches.size - 1])
+  if next.length == 0 { return runs }
+  if runs.last() is some(last) and end_of(last) == next.start {
+    merged_into_last(runs, next)
+  } else {
+    runs + [next]
+  }
+}
+
+// The runs, with each break joined to those that follow it after a spike.
+pub spec fn with_breaks_bridged(settings: Settings, runs: [Stretch]) -> [Stretch] {
+  next = runs.last() else return []
+  line = with_breaks_bridged(settings, runs[..runs.size - 1])
+  if line.last() is some(last) and is_spike_after_break(settings, last, next.start) {
+    merged_into_last(line, next)
   } else {
     line + [next]
   }
 }
 
-// The stretches as they're judged. Those that touch are joined first, and then spikes are bridged.
-pub spec fn line_of(settings: Settings, stretches: [Stretch]) -> [Stretch] {
-  bridged(settings, joined(stretches))
-}
-
-// The runs of low samples, with each break joined to those that follow it after a spike.
-pub spec fn bridged(settings: Settings, runs: [Stretch]) -> [Stretch] {
-  next = runs.last() else return []
-  line = bridged(settings, runs[..runs.size - 1])
-  if line.last() is some(last) and is_spike_after_break(settings, last, next.start) {
-    stretched(line, next)
+// The stretches, with the last made to end where the next does. A rule has to have a value for any
+// list, so if there can be no such stretch, the next is only added. No recording has that case.
+pub spec fn merged_into_last(stretches: [Stretch], next: Stretch) -> [Stretch] {
+  if stretches.last() is some(last) and last.start <= end_of(next) <= Int.max_value() {
+    merged = Stretch { start: last.start, length: end_of(next) - last.start }
+    stretches[..stretches.size - 1] + [merged]
   } else {
-    line + [next]
+    stretches + [next]
   }
 }
 
 // Whether the stretch is a break, and high line from its end up to this sample is only a spike.
 pub spec fn is_spike_after_break(settings: Settings, stretch: Stretch, sample: Int) -> Bool {
   covers_frame(settings, stretch.length) and sample - end_of(stretch) <= settings.glitch_limit
-}
-
-// The line, with its last stretch ending where the next does, if there can be such a stretch.
-pub spec fn stretched(line: [Stretch], next: Stretch) -> [Stretch] {
-  if line.last() is some(last) and last.start <= end_of(next) <= Int.max_value() {
-    line[..line.size - 1] + [Stretch { start: last.start, length: end_of(next) - last.start }]
-  } else {
-    line + [next]
-  }
 }
 
 // Whether a later stretch that starts at this sample would be joined to this one.

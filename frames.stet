@@ -39,7 +39,7 @@ pub fn read_frames<E>(
 
   claim if succeeds {
     any ask(_, _) returned some(settings) {
-      is_read_right(result, line_of(settings, stretches), end, settings)
+      is_read_right(result, joined_stretches(settings, stretches), end, settings)
     }
   }
 
@@ -51,7 +51,7 @@ fn read_with(port: Int, stretches: [Stretch], end: Samples, settings: Settings) 
     fails Refused {
   claim succeeds == (is_readable(settings) and is_recording(stretches, end))
   claim if succeeds {
-    is_read_right(result, line_of(settings, stretches), end, settings)
+    is_read_right(result, joined_stretches(settings, stretches), end, settings)
   }
 
   claim if fails Refused(refusal) {
@@ -96,7 +96,9 @@ fn Receiver.join(self, port: Int, stretches: [Stretch], end: Samples) -> List<St
     fails Refused {
   claim succeeds == is_recording(stretches, end)
   claim if succeeds {
-    result == line_of(@settings, stretches) and is_line(result, end) and is_apart(@settings, result)
+    result == joined_stretches(@settings, stretches)
+      and is_line(result, end)
+      and is_apart(@settings, result)
   }
 
   claim if fails Refused(refusal) {
@@ -105,7 +107,7 @@ fn Receiver.join(self, port: Int, stretches: [Stretch], end: Samples) -> List<St
 
   var line = List<Stretch>(), previous_end: Samples = 0
   for position, stretch in stretches {
-    invariant line == line_of(@settings, stretches[..position])
+    invariant line == joined_stretches(@settings, stretches[..position])
     invariant previous_end == if position == 0 { 0 } else { end_of(stretches[position - 1]) }
     invariant is_line(line, previous_end)
 

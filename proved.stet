@@ -2,8 +2,8 @@
 // This file is only here for its proofs, so users can't import it.
 import ./lowline {
   DataBits, FrameShape, Rate, Refused, Samples, Settings, Stretch, classify, covers_frame, end_of,
-  is_first_fault, is_read_right, is_readable, is_recording, is_right, is_true_of, is_usable, joined,
-  joins_into_a_line, line_of, offset_of, read_frames, stop_bit_of,
+  is_first_fault, is_read_right, is_readable, is_recording, is_right, is_true_of, is_usable,
+  joined_stretches, joins_into_a_line, offset_of, read_frames, runs_of, stop_bit_of,
 }
 import ./proofs/breaks { break_of }
 import ./proofs/buffers
@@ -178,7 +178,7 @@ pub proof fn other_ports_never_matter_to_a_reading(
   claim if read_frames(port, stretches, end, n => rack(n, port, own, others)) returns reading {
     own is some(settings)
       and is_recording(stretches, end)
-      and is_read_right(reading, line_of(settings, stretches), end, settings)
+      and is_read_right(reading, joined_stretches(settings, stretches), end, settings)
   } else {
     not (own is some(settings) and is_readable(settings) and is_recording(stretches, end))
   }
@@ -222,7 +222,7 @@ pub proof fn events_are_in_order(settings: Settings, stretches: [Stretch], end: 
   claim if read_frames(0, stretches, end, _ => settings) returns reading {
     every i in 1..reading.events.size { reading.events[i - 1].start < reading.events[i].start }
   } by {
-    breaks.events_are_in_order(settings, line_of(settings, stretches), end, 0, -1)
+    breaks.events_are_in_order(settings, joined_stretches(settings, stretches), end, 0, -1)
   }
 }
 
@@ -234,7 +234,7 @@ pub proof fn breaks_are_those_of_classify(
   line: [Stretch],
   end: Samples,
 ) {
-  require line == line_of(settings, stretches)
+  require line == joined_stretches(settings, stretches)
 
   claim if read_frames(0, stretches, end, _ => settings) returns reading {
     classify(0, line, _ => settings) returns report
@@ -265,7 +265,7 @@ pub proof fn noisy_break_is_logged_once(
   first: Int,
   last: Int,
 ) {
-  spec runs = joined(stretches)
+  spec runs = runs_of(stretches)
 
   require is_noisy_break(settings, runs, first, last)
 
@@ -285,7 +285,7 @@ pub proof fn noisy_break_is_logged_once(
         any event in reading.events { logs_all_of(event, from, to) }
       }
   } by {
-    spec line = line_of(settings, stretches)
+    spec line = joined_stretches(settings, stretches)
     joins_into_a_line(stretches, end)
     spikes.a_noisy_break_is_one_stretch(settings, runs, end, first, last)
     spikes.events_begin_with_stretches(settings, line, end, 0, -1)
@@ -314,8 +314,8 @@ pub proof fn whole_frame_of_low_line_is_shown(
       any event in reading.events { logs_all_of(event, from, to) }
     }
   } by {
-    spec runs = joined(stretches)
-    spec line = line_of(settings, stretches)
+    spec runs = runs_of(stretches)
+    spec line = joined_stretches(settings, stretches)
     joins_into_a_line(stretches, end)
     joining.a_recording_makes_a_line(settings, stretches, end)
     joining.low_samples_make_one_run(stretches, end, from, to)
@@ -346,7 +346,7 @@ pub proof fn open_break_is_the_held_back_break(
     (reading.open_break == stretch)
       == (reading.held_back.has(stretch) and covers_frame(settings, stretch.length))
   } by {
-    spec line = line_of(settings, stretches)
+    spec line = joined_stretches(settings, stretches)
     breaks.held_back_is_a_tail(settings, line, end, 0, -1)
     breaks.nothing_is_held_back_after_a_break(settings, line, end, 0, -1)
   }
@@ -361,14 +361,14 @@ pub proof fn break_begins_with_a_whole_frame(
   claim if read_frames(0, stretches, end, _ => settings) returns reading {
     every event in reading.events {
       if event.kind is :break(_) {
-        any run in joined(stretches) {
+        any run in runs_of(stretches) {
           run.start == event.start and covers_frame(settings, run.length)
         }
       }
     }
   } by {
-    spikes.a_break_begins_with_a_whole_frame(settings, joined(stretches))
-    breaks.breaks_are_due(settings, line_of(settings, stretches), end, 0, -1)
+    spikes.a_break_begins_with_a_whole_frame(settings, runs_of(stretches))
+    breaks.breaks_are_due(settings, joined_stretches(settings, stretches), end, 0, -1)
   }
 }
 
@@ -380,7 +380,7 @@ pub proof fn spike_is_never_a_stop_bit(
   end: Samples,
   at: Int,
 ) {
-  spec runs = joined(stretches)
+  spec runs = runs_of(stretches)
   spec stop_offset = offset_of(settings, stop_bit_of(settings.frame))
 
   require 0 <= at < runs.size - 1, runs[at + 1].start - end_of(runs[at]) <= settings.glitch_limit
@@ -393,7 +393,7 @@ pub proof fn spike_is_never_a_stop_bit(
       }
     }
   } by {
-    spec line = line_of(settings, stretches)
+    spec line = joined_stretches(settings, stretches)
     joins_into_a_line(stretches, end)
     spikes.a_stop_bit_is_high(settings, line, end, 0, -1)
     spikes.a_spike_is_read_as_low(settings, runs, end, at)
@@ -407,7 +407,7 @@ pub proof fn spikes_only_change_how_bits_are_read(
   stretches: [Stretch],
   end: Samples,
 ) {
-  spec runs = joined(stretches)
+  spec runs = runs_of(stretches)
 
   require has_no_break(settings, runs)
 
@@ -437,7 +437,7 @@ pub proof fn stretches_of_length_0_never_matter(
       and every stretch in reading.held_back { stretch.length > 0 }
   } by {
     joining.joining_leaves_out_length_0(stretches, end)
-    breaks.held_back_is_a_tail(settings, line_of(settings, stretches), end, 0, -1)
+    breaks.held_back_is_a_tail(settings, joined_stretches(settings, stretches), end, 0, -1)
   }
 }
 

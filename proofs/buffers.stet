@@ -1,8 +1,8 @@
 // Why a recording that's read in two buffers gives what it does whole.
 import ../lowline {
   Settings, Stretch, awaits_spike_between_non_glitches, bits_of, covers_frame, due_from, end_of,
-  is_line, is_readable, is_recording, is_unfinished, is_within_half_a_bit, line_of, offset_of,
-  preceded, reaches, stop_bit_of,
+  is_line, is_readable, is_recording, is_unfinished, is_within_half_a_bit, joined_stretches,
+  offset_of, preceded, reaches, stop_bit_of,
 }
 import ./breaks
 import ./joining
@@ -162,20 +162,29 @@ pub proof fn two_buffers_are_as_one(
   require is_recording(first, cut), is_recording(second, end)
   require every stretch in second { stretch.start >= cut }
 
-  spec due = due_from(settings, line_of(settings, first), cut, 0, -1)
+  spec due = due_from(settings, joined_stretches(settings, first), cut, 0, -1)
 
   claim is_recording(due.held_back + second, end)
-  claim due_from(settings, line_of(settings, first + second), end, 0, -1) == preceded(
-    due_from(settings, line_of(settings, due.held_back + second), end, 0, -1),
+  claim due_from(settings, joined_stretches(settings, first + second), end, 0, -1) == preceded(
+    due_from(settings, joined_stretches(settings, due.held_back + second), end, 0, -1),
     due.events,
   )
 
-  spec line = line_of(settings, first)
+  spec line = joined_stretches(settings, first)
   spec kept = line.size - due.held_back.size
   joining.a_recording_makes_a_line(settings, first, cut)
   breaks.held_back_is_a_tail(settings, line, cut, 0, -1)
   finished_frames_stop_first(settings, line, cut, 0, -1)
   joining.joining_resumes(settings, first, cut, kept, second, end)
   joining.a_recording_makes_a_line(settings, line[kept..] + second, end)
-  reading_resumes(settings, line, cut, kept, line_of(settings, line[kept..] + second), end, 0, -1)
+  reading_resumes(
+    settings,
+    line,
+    cut,
+    kept,
+    joined_stretches(settings, line[kept..] + second),
+    end,
+    0,
+    -1,
+  )
 }

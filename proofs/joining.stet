@@ -1,14 +1,14 @@
 // Facts about joining stretches.
 import ../lowline {
-  Settings, Stretch, bridged, bridges_into_a_line, end_of, is_apart, is_line, is_recording, joined,
-  joins_into_a_line, line_of, one_pass_is_enough, reaches,
+  Settings, Stretch, bridges_into_a_line, end_of, is_apart, is_line, is_recording, joined_stretches,
+  joins_into_a_line, one_pass_is_enough, reaches, runs_of, with_breaks_bridged,
 }
 import ./clean_frames { is_covered }
 
 pub proof fn a_line_is_joined_already(line: [Stretch], end: Int) {
   require is_line(line, end)
   decreases line.size
-  claim joined(line) == line
+  claim runs_of(line) == line
 
   if line.size > 0 { a_line_is_joined_already(line[..line.size - 1], end) }
 }
@@ -16,7 +16,7 @@ pub proof fn a_line_is_joined_already(line: [Stretch], end: Int) {
 pub proof fn a_line_is_bridged_already(settings: Settings, line: [Stretch]) {
   require is_apart(settings, line)
   decreases line.size
-  claim bridged(settings, line) == line
+  claim with_breaks_bridged(settings, line) == line
 
   if line.size > 0 { a_line_is_bridged_already(settings, line[..line.size - 1]) }
 }
@@ -24,7 +24,7 @@ pub proof fn a_line_is_bridged_already(settings: Settings, line: [Stretch]) {
 pub proof fn a_recording_makes_a_line(settings: Settings, stretches: [Stretch], end: Int) {
   require is_recording(stretches, end), end <= Int.max_value()
 
-  spec line = line_of(settings, stretches)
+  spec line = joined_stretches(settings, stretches)
 
   claim is_line(line, end) and is_apart(settings, line)
   claim if line.size > 0 { stretches.size > 0 and stretches[0].start <= line[0].start }
@@ -33,7 +33,7 @@ pub proof fn a_recording_makes_a_line(settings: Settings, stretches: [Stretch], 
   }
 
   joins_into_a_line(stretches, end)
-  bridges_into_a_line(settings, joined(stretches), end)
+  bridges_into_a_line(settings, runs_of(stretches), end)
 }
 
 // Later stretches can only change the last of a line, and only if it reaches the cut.
@@ -45,14 +45,15 @@ pub proof fn joining_resumes(
   second: [Stretch],
   end: Int,
 ) {
-  spec line = line_of(settings, first)
+  spec line = joined_stretches(settings, first)
 
   require is_recording(first, cut), is_recording(second, end), cut <= end <= Int.max_value()
   require 0 <= kept <= line.size, every i in 0..kept { not reaches(settings, line[i], cut) }
   require every stretch in second { stretch.start >= cut }
   decreases second.size
 
-  claim line_of(settings, first + second) == line[..kept] + line_of(settings, line[kept..] + second)
+  claim joined_stretches(settings, first + second)
+    == line[..kept] + joined_stretches(settings, line[kept..] + second)
 
   a_recording_makes_a_line(settings, first, cut)
   if second.size == 0 {
@@ -82,7 +83,7 @@ pub spec fn is_cut_into(whole: [Stretch], first: [Stretch], second: [Stretch]) -
 pub proof fn joining_undoes_a_cut(whole: [Stretch], first: [Stretch], second: [Stretch]) {
   require is_cut_into(whole, first, second)
   decreases second.size
-  claim joined(whole) == joined(first + second)
+  claim runs_of(whole) == runs_of(first + second)
 
   if whole != first + second and second.size > 1 {
     joining_undoes_a_cut(whole[..whole.size - 1], first, second[..second.size - 1])
@@ -92,7 +93,7 @@ pub proof fn joining_undoes_a_cut(whole: [Stretch], first: [Stretch], second: [S
 proof fn joining_keeps_a_low_sample(stretches: [Stretch], end: Int, sample: Int) {
   require is_recording(stretches, end), end <= Int.max_value(), is_covered(stretches, sample)
   decreases stretches.size
-  claim is_covered(joined(stretches), sample)
+  claim is_covered(runs_of(stretches), sample)
 
   spec fewer = stretches[..stretches.size - 1]
   if is_covered(fewer, sample) { joining_keeps_a_low_sample(fewer, end, sample) }
@@ -101,9 +102,9 @@ proof fn joining_keeps_a_low_sample(stretches: [Stretch], end: Int, sample: Int)
 pub proof fn low_samples_make_one_run(stretches: [Stretch], end: Int, from: Int, to: Int) {
   require is_recording(stretches, end), end <= Int.max_value(), from < to
   require every sample in from..to { is_covered(stretches, sample) }
-  claim any run in joined(stretches) { run.start <= from and to <= end_of(run) }
+  claim any run in runs_of(stretches) { run.start <= from and to <= end_of(run) }
 
-  spec runs = joined(stretches)
+  spec runs = runs_of(stretches)
   joins_into_a_line(stretches, end)
   prove every i in 0..runs.size {
     if runs[i].start <= from < end_of(runs[i]) { to <= end_of(runs[i]) }
@@ -118,7 +119,7 @@ pub proof fn joining_leaves_out_length_0(stretches: [Stretch], end: Int) {
 
   spec others = stretches.filter(stretch => stretch.length > 0)
 
-  claim joined(others) == joined(stretches) and is_recording(others, end)
+  claim runs_of(others) == runs_of(stretches) and is_recording(others, end)
 
   if stretches.last() is some(last) {
     joining_leaves_out_length_0(stretches[..stretches.size - 1], last.start)

@@ -11,20 +11,20 @@ proof fn earlier_stretches_are_not_read(settings: Settings, line: [Stretch], at:
 pub proof fn one_pass_is_enough(settings: Settings, stretches: [Stretch], end: Int) {
   require is_recording(stretches, end), end <= Int.max_value(), stretches.size > 0
 
-  spec line = line_of(settings, stretches[..stretches.size - 1])
+  spec line = joined_stretches(settings, stretches[..stretches.size - 1])
   spec next = stretches[stretches.size - 1]
 
-  claim line_of(settings, stretches)
+  claim joined_stretches(settings, stretches)
     == if next.length == 0 {
       line
     } else if line.last() is some(last) and reaches(settings, last, next.start) {
-      stretched(line, next)
+      merged_into_last(line, next)
     } else {
       line + [next]
     }
 
   spec fewer = stretches[..stretches.size - 1]
-  spec runs = joined(fewer)
+  spec runs = runs_of(fewer)
   joins_into_a_line(fewer, end)
   bridges_into_a_line(settings, runs, end)
 }
@@ -33,7 +33,7 @@ pub proof fn bridges_into_a_line(settings: Settings, runs: [Stretch], end: Int) 
   require is_line(runs, end), end <= Int.max_value()
   decreases runs.size
 
-  spec line = bridged(settings, runs)
+  spec line = with_breaks_bridged(settings, runs)
 
   claim is_line(line, end) and is_apart(settings, line) and (line.size == 0) == (runs.size == 0)
   claim if runs.size > 0 {
@@ -50,7 +50,7 @@ pub proof fn joins_into_a_line(stretches: [Stretch], end: Int) {
   require is_recording(stretches, end), end <= Int.max_value()
   decreases stretches.size
 
-  spec line = joined(stretches)
+  spec line = runs_of(stretches)
 
   claim is_line(line, end)
   claim if line.size > 0 {

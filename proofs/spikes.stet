@@ -1,8 +1,9 @@
 // Why a noisy break is logged once, and spikes never make a stop bit, or a break of shorter
 // stretches.
 import ../lowline {
-  Event, Settings, Stretch, bridged, bridges_into_a_line, covers_frame, due_from, end_of,
+  Event, Settings, Stretch, bridges_into_a_line, covers_frame, due_from, end_of,
   is_in_spike_between_non_glitches, is_line, is_low, is_readable, offset_of, stop_bit_of,
+  with_breaks_bridged,
 }
 
 // Whether the first of these runs of low samples lasts a whole frame, and only spikes part the
@@ -35,7 +36,7 @@ pub proof fn a_noisy_break_is_one_stretch(
   require is_line(runs, end), end <= Int.max_value(), is_noisy_break(settings, runs, first, last)
   decreases runs.size
 
-  spec line = bridged(settings, runs)
+  spec line = with_breaks_bridged(settings, runs)
 
   claim any at in 0..line.size {
     spans(line[at], runs[first].start, end_of(runs[last]))
@@ -51,7 +52,7 @@ pub proof fn a_noisy_break_is_one_stretch(
 
 pub proof fn a_break_begins_with_a_whole_frame(settings: Settings, runs: [Stretch]) {
   decreases runs.size
-  claim every stretch in bridged(settings, runs) {
+  claim every stretch in with_breaks_bridged(settings, runs) {
     if covers_frame(settings, stretch.length) {
       any run in runs {
         run.start == stretch.start and covers_frame(settings, run.length)
@@ -130,7 +131,7 @@ pub proof fn a_spike_is_read_as_low(settings: Settings, runs: [Stretch], end: In
   require min(runs[at].length, runs[at + 1].length) > settings.glitch_limit
   decreases runs.size
 
-  spec line = bridged(settings, runs)
+  spec line = with_breaks_bridged(settings, runs)
 
   claim every sample in end_of(runs[at])..runs[at + 1].start {
     is_low(settings, line, sample) or is_in_spike_between_non_glitches(settings, line, sample)
