@@ -1,5 +1,8 @@
 // The terms that the claims on reading frames are written in. They use exact arithmetic and call
 // none of the code, so that one slip can't change both.
+//
+// In the code, the rules and the proofs, the line is always the wire. A list that's named `joined`
+// is a recording's stretches as joined_stretches gives them, and `runs` is as runs_of gives them.
 
 part of lowline
 
@@ -49,11 +52,11 @@ pub spec fn names_first_misplaced(reason: Reason, stretches: [Stretch], end: Int
 }
 
 // Whether the stretches are in order, and none is empty, touches another or runs past the end.
-pub spec fn is_line(line: [Stretch], end: Int) -> Bool {
-  every j in 0..line.size {
-    line[j].length > 0
-      and end_of(line[j]) <= end
-      and every i in 0..j { end_of(line[i]) < line[j].start }
+pub spec fn are_separate(stretches: [Stretch], end: Int) -> Bool {
+  every j in 0..stretches.size {
+    stretches[j].length > 0
+      and end_of(stretches[j]) <= end
+      and every i in 0..j { end_of(stretches[i]) < stretches[j].start }
   }
 }
 
@@ -79,11 +82,11 @@ pub spec fn runs_of(stretches: [Stretch]) -> [Stretch] {
 // The runs, with each break joined to those that follow it after a spike.
 pub spec fn with_breaks_bridged(settings: Settings, runs: [Stretch]) -> [Stretch] {
   next = runs.last() else return []
-  line = with_breaks_bridged(settings, runs[..runs.size - 1])
-  if line.last() is some(last) and is_spike_after_break(settings, last, next.start) {
-    merged_into_last(line, next)
+  joined = with_breaks_bridged(settings, runs[..runs.size - 1])
+  if joined.last() is some(last) and is_spike_after_break(settings, last, next.start) {
+    merged_into_last(joined, next)
   } else {
-    line + [next]
+    joined + [next]
   }
 }
 
@@ -109,9 +112,9 @@ pub spec fn reaches(settings: Settings, stretch: Stretch, sample: Int) -> Bool {
 }
 
 // Whether there's nothing left to join.
-pub spec fn is_apart(settings: Settings, line: [Stretch]) -> Bool {
-  every j in 0..line.size {
-    every i in 0..j { not reaches(settings, line[i], line[j].start) }
+pub spec fn are_fully_joined(settings: Settings, stretches: [Stretch]) -> Bool {
+  every j in 0..stretches.size {
+    every i in 0..j { not reaches(settings, stretches[i], stretches[j].start) }
   }
 }
 
@@ -126,23 +129,23 @@ pub spec fn offset_of(settings: Settings, bit: Int) -> Int {
 }
 
 // Whether a stretch that isn't a glitch covers this sample.
-pub spec fn is_low(settings: Settings, line: [Stretch], sample: Int) -> Bool {
-  any i in 0..line.size {
-    line[i].length > settings.glitch_limit and line[i].start <= sample < end_of(line[i])
+pub spec fn is_low(settings: Settings, joined: [Stretch], sample: Int) -> Bool {
+  any i in 0..joined.size {
+    joined[i].length > settings.glitch_limit and joined[i].start <= sample < end_of(joined[i])
   }
 }
 
 // Whether this sample is in a spike between two stretches that aren't glitches.
 pub spec fn is_in_spike_between_non_glitches(
   settings: Settings,
-  line: [Stretch],
+  joined: [Stretch],
   sample: Int,
 ) -> Bool {
-  any i in 0..line.size - 1 {
-    end_of(line[i]) <= sample < line[i + 1].start
-      and line[i + 1].start - end_of(line[i]) <= settings.glitch_limit
-      and line[i].length > settings.glitch_limit
-      and line[i + 1].length > settings.glitch_limit
+  any i in 0..joined.size - 1 {
+    end_of(joined[i]) <= sample < joined[i + 1].start
+      and joined[i + 1].start - end_of(joined[i]) <= settings.glitch_limit
+      and joined[i].length > settings.glitch_limit
+      and joined[i + 1].length > settings.glitch_limit
   }
 }
 
@@ -150,27 +153,28 @@ pub spec fn is_in_spike_between_non_glitches(
 // a spike between two stretches that aren't glitches.
 pub spec fn awaits_spike_between_non_glitches(
   settings: Settings,
-  line: [Stretch],
+  joined: [Stretch],
   end: Int,
   sample: Int,
 ) -> Bool {
-  any i in 0..line.size {
-    end_of(line[i]) <= sample
-      and line[i].length > settings.glitch_limit
-      and if i == line.size - 1 {
-        end - end_of(line[i]) <= settings.glitch_limit
+  any i in 0..joined.size {
+    end_of(joined[i]) <= sample
+      and joined[i].length > settings.glitch_limit
+      and if i == joined.size - 1 {
+        end - end_of(joined[i]) <= settings.glitch_limit
       } else {
-        line[i + 1].start - end_of(line[i]) <= settings.glitch_limit
-          and line[i + 1].length <= settings.glitch_limit
-          and end_of(line[i + 1]) == end
+        joined[i + 1].start - end_of(joined[i]) <= settings.glitch_limit
+          and joined[i + 1].length <= settings.glitch_limit
+          and end_of(joined[i + 1]) == end
       }
   }
 }
 
 // This bit of the frame that has this start.
-pub spec fn bit_of(settings: Settings, line: [Stretch], start: Int, bit: Int) -> Int {
+pub spec fn bit_of(settings: Settings, joined: [Stretch], start: Int, bit: Int) -> Int {
   sample = start + offset_of(settings, bit)
-  if is_low(settings, line, sample) or is_in_spike_between_non_glitches(settings, line, sample) {
+  if is_low(settings, joined, sample)
+      or is_in_spike_between_non_glitches(settings, joined, sample) {
     0
   } else {
     1
@@ -178,11 +182,11 @@ pub spec fn bit_of(settings: Settings, line: [Stretch], start: Int, bit: Int) ->
 }
 
 // The bits that follow a frame's start bit, up to and including its first stop bit.
-pub spec fn bits_of(settings: Settings, line: [Stretch], start: Int) -> [Int] {
+pub spec fn bits_of(settings: Settings, joined: [Stretch], start: Int) -> [Int] {
   claim result.size == stop_bit_of(settings.frame)
-  claim every i in 0..result.size { result[i] == bit_of(settings, line, start, i + 1) }
+  claim every i in 0..result.size { result[i] == bit_of(settings, joined, start, i + 1) }
 
-  range_list(0, stop_bit_of(settings.frame)).map(i => bit_of(settings, line, start, i + 1))
+  range_list(0, stop_bit_of(settings.frame)).map(i => bit_of(settings, joined, start, i + 1))
 }
 
 // The number that these bits make, lowest first.
@@ -214,11 +218,16 @@ pub spec fn kind_of(frame: FrameShape, bits: [Int]) -> EventKind {
 }
 
 // Whether a frame with this stop sample has to wait for the next buffer.
-pub spec fn is_unfinished(settings: Settings, line: [Stretch], end: Int, stop_sample: Int) -> Bool {
+pub spec fn is_unfinished(
+  settings: Settings,
+  joined: [Stretch],
+  end: Int,
+  stop_sample: Int,
+) -> Bool {
   stop_sample >= end
-    or awaits_spike_between_non_glitches(settings, line, end, stop_sample)
-    or any i in 0..line.size {
-      reaches(settings, line[i], end) and line[i].start <= stop_sample
+    or awaits_spike_between_non_glitches(settings, joined, end, stop_sample)
+    or any i in 0..joined.size {
+      reaches(settings, joined[i], end) and joined[i].start <= stop_sample
     }
 }
 
@@ -228,22 +237,22 @@ pub spec fn preceded(due: Due, events: [Event]) -> Due {
   Due { events: events + due.events, held_back: due.held_back }
 }
 
-// What's due for the line's stretches from this position on, given the latest frame's stop sample.
+// What's due for the joined stretches from this position on, given the latest frame's stop sample.
 pub spec fn due_from(
   settings: Settings,
-  line: [Stretch],
+  joined: [Stretch],
   end: Int,
   at: Int,
   stop_sample: Int,
 ) -> Due {
-  require settings.frame.data_bits <= 9, 0 <= at <= line.size
-  decreases line.size - at
+  require settings.frame.data_bits <= 9, 0 <= at <= joined.size
+  decreases joined.size - at
 
-  unfinished = Due { events: [], held_back: line[at..] }
-  if at == line.size or reaches(settings, line[at], end) { return unfinished }
+  unfinished = Due { events: [], held_back: joined[at..] }
+  if at == joined.size or reaches(settings, joined[at], end) { return unfinished }
 
-  Stretch { start, length } = line[at]
-  rest = due_from(settings, line, end, at + 1, stop_sample)
+  Stretch { start, length } = joined[at]
+  rest = due_from(settings, joined, end, at + 1, stop_sample)
   if length <= settings.glitch_limit { return rest }
   if covers_frame(settings, length) {
     return preceded(rest, [Event { start, kind: :break(length) }])
@@ -255,9 +264,9 @@ pub spec fn due_from(
   }
 
   next_stop = start + offset_of(settings, stop_bit_of(settings.frame))
-  if is_unfinished(settings, line, end, next_stop) { return unfinished }
-  kind = kind_of(settings.frame, bits_of(settings, line, start))
-  preceded(due_from(settings, line, end, at + 1, next_stop), [Event { start, kind }])
+  if is_unfinished(settings, joined, end, next_stop) { return unfinished }
+  kind = kind_of(settings.frame, bits_of(settings, joined, start))
+  preceded(due_from(settings, joined, end, at + 1, next_stop), [Event { start, kind }])
 }
 
 // The held-back stretch that's already a break. Only the last can be, as proved.stet shows.
@@ -266,19 +275,24 @@ pub spec fn open_break_of(settings: Settings, held_back: [Stretch]) -> Stretch? 
 }
 
 // Whether the reading has the least frame time that covers a frame, and just what's due for the
-// line.
-pub spec fn is_read_right(reading: Reading, line: [Stretch], end: Int, settings: Settings) -> Bool {
+// joined stretches.
+pub spec fn is_read_right(
+  reading: Reading,
+  joined: [Stretch],
+  end: Int,
+  settings: Settings,
+) -> Bool {
   is_readable(settings)
     and covers_frame(settings, reading.frame_time)
     and not covers_frame(settings, reading.frame_time - 1)
-    and reading.events == due_from(settings, line, end, 0, -1).events
-    and reading.held_back == due_from(settings, line, end, 0, -1).held_back
+    and reading.events == due_from(settings, joined, end, 0, -1).events
+    and reading.held_back == due_from(settings, joined, end, 0, -1).held_back
     and reading.open_break == open_break_of(settings, reading.held_back)
 }
 
-// Whether an Int can hold every sample of the line, and of a frame that its first stretch opens.
-spec fn has_room_for_a_frame(settings: Settings, line: [Stretch]) -> Bool {
-  line.size > 0
-    and is_line(line, Int.max_value())
-    and line[0].start + offset_of(settings, stop_bit_of(settings.frame)) <= Int.max_value()
+// Whether an Int can hold every sample of the stretches, and of a frame that the first one opens.
+spec fn has_room_for_a_frame(settings: Settings, joined: [Stretch]) -> Bool {
+  joined.size > 0
+    and are_separate(joined, Int.max_value())
+    and joined[0].start + offset_of(settings, stop_bit_of(settings.frame)) <= Int.max_value()
 }

@@ -97,19 +97,19 @@ fn Receiver.join(self, port: Int, stretches: [Stretch], end: Samples) -> List<St
   claim succeeds == is_recording(stretches, end)
   claim if succeeds {
     result == joined_stretches(@settings, stretches)
-      and is_line(result, end)
-      and is_apart(@settings, result)
+      and are_separate(result, end)
+      and are_fully_joined(@settings, result)
   }
 
   claim if fails Refused(refusal) {
     refusal.port == port and names_first_misplaced(refusal.reason, stretches, end)
   }
 
-  var line = List<Stretch>(), previous_end: Samples = 0
+  var joined = List<Stretch>(), previous_end: Samples = 0
   for position, stretch in stretches {
-    invariant line == joined_stretches(@settings, stretches[..position])
+    invariant joined == joined_stretches(@settings, stretches[..position])
     invariant previous_end == if position == 0 { 0 } else { end_of(stretches[position - 1]) }
-    invariant is_line(line, previous_end)
+    invariant are_separate(joined, previous_end)
 
     if stretch.start < previous_end or stretch.length > end - stretch.start {
       fail Refused { port, reason: :misplaced_stretch(position) }
@@ -120,37 +120,37 @@ fn Receiver.join(self, port: Int, stretches: [Stretch], end: Samples) -> List<St
 
     // The rules join touching stretches before they bridge spikes, which comes to the same.
     proof one_pass_is_enough(@settings, stretches[..position + 1], end)
-    if line.last() is some(last) and @reaches(last, stretch.start) {
-      line[line.size - 1].length = stretch.end() - last.start
+    if joined.last() is some(last) and @reaches(last, stretch.start) {
+      joined[joined.size - 1].length = stretch.end() - last.start
     } else {
-      line.push(stretch)
+      joined.push(stretch)
     }
   }
 
-  line
+  joined
 }
 
-// Reads a line, which is a recording's stretches once they're joined.
-fn Receiver.read(self, line: [Stretch], end: Samples) -> Reading {
-  proved require is_line(line, end) and is_apart(@settings, line)
-  claim is_read_right(result, line, end, @settings)
+// Reads a recording's stretches, once they're joined.
+fn Receiver.read(self, joined: [Stretch], end: Samples) -> Reading {
+  proved require are_separate(joined, end) and are_fully_joined(@settings, joined)
+  claim is_read_right(result, joined, end, @settings)
 
   stop_offset = @offset(@settings.frame.stop_bit())
 
   // A stretch that reaches the end may go on in the next buffer, so nothing is read from its start.
-  known_until = if line.last() is some(last) and @reaches(last, end) { last.start } else { end }
+  known_until = if joined.last() is some(last) and @reaches(last, end) { last.start } else { end }
 
   // Nor is a bit read in high line that may yet turn out to be a spike.
-  bits_known_until = @undecided_spike(line, end) else known_until
+  bits_known_until = @undecided_spike(joined, end) else known_until
 
   var events = List<Event>(), stop_sample = -1
-  for at, stretch in line {
+  for at, stretch in joined {
     invariant events.size <= at
-    invariant due_from(@settings, line, end, 0, -1)
-      == preceded(due_from(@settings, line, end, at, stop_sample), events)
+    invariant due_from(@settings, joined, end, 0, -1)
+      == preceded(due_from(@settings, joined, end, at, stop_sample), events)
 
     start = stretch.start
-    if start >= known_until { return @reading(events, line[at..]) }
+    if start >= known_until { return @reading(events, joined[at..]) }
 
     verdict = @thresholds.verdict(stretch.length)
     if verdict is :break {
@@ -160,11 +160,11 @@ fn Receiver.read(self, line: [Stretch], end: Samples) -> Reading {
     } else if stretch.length <= @settings.half_bit() {
       events.push(Event { start, kind: :false_start })
     } else if stop_offset < bits_known_until - start {
-      proof earlier_stretches_are_not_read(@settings, line, at)
-      events.push(Event { start, kind: @read_frame(line[at..]) })
+      proof earlier_stretches_are_not_read(@settings, joined, at)
+      events.push(Event { start, kind: @read_frame(joined[at..]) })
       stop_sample = start + stop_offset
     } else {
-      return @reading(events, line[at..])
+      return @reading(events, joined[at..])
     }
   }
 
@@ -195,15 +195,15 @@ fn Receiver.reaches(self, stretch: Stretch, sample: Samples) -> Bool {
 
 // Returns the start of high line that later samples could still make a spike between two stretches
 // that aren't glitches. It lasts until the end, or until a stretch that may yet outgrow a glitch.
-fn Receiver.undecided_spike(self, line: [Stretch], end: Samples) -> Samples? {
-  proved require is_line(line, end)
+fn Receiver.undecided_spike(self, joined: [Stretch], end: Samples) -> Samples? {
+  proved require are_separate(joined, end)
 
-  last = try line.last()
+  last = try joined.last()
   if not @reaches(last, end) {
     return if @may_precede_spike(last, end) { last.end() } else { none }
   }
 
-  before = try line.get(line.size - 2)
+  before = try joined.get(joined.size - 2)
   if @is_glitch(last) and @may_precede_spike(before, last.start) { before.end() } else { none }
 }
 
@@ -218,44 +218,44 @@ fn Receiver.is_glitch(self, stretch: Stretch) -> Bool {
   @thresholds.verdict(stretch.length) is :glitch
 }
 
-// Reads the frame that the line's first stretch opens.
-fn Receiver.read_frame(self, line: [Stretch]) -> EventKind {
-  proved require has_room_for_a_frame(@settings, line)
-  claim result == kind_of(@settings.frame, bits_of(@settings, line, line[0].start))
+// Reads the frame that the first stretch opens.
+fn Receiver.read_frame(self, joined: [Stretch]) -> EventKind {
+  proved require has_room_for_a_frame(@settings, joined)
+  claim result == kind_of(@settings.frame, bits_of(@settings, joined, joined[0].start))
 
-  spec bits = bits_of(@settings, line, line[0].start)
+  spec bits = bits_of(@settings, joined, joined[0].start)
   frame = @settings.frame
   var value = 0, ones = 0
   for place in 0..frame.data_bits {
     invariant value == value_of(bits[..place]) and ones == bits[..place].sum()
 
-    bit = @read_bit(line, place + 1)
+    bit = @read_bit(joined, place + 1)
     value += bit << place
     ones += bit
   }
 
-  if @read_bit(line, frame.stop_bit()) == 0 { return :framing_error(value) }
+  if @read_bit(joined, frame.stop_bit()) == 0 { return :framing_error(value) }
   due = parity_bit(frame.parity, ones) else return :good(value)
-  if @read_bit(line, frame.data_bits + 1) == due { :good(value) } else { :parity_error(value) }
+  if @read_bit(joined, frame.data_bits + 1) == due { :good(value) } else { :parity_error(value) }
 }
 
 type Bit = Int where 0 <= it <= 1
 
-// Reads a bit of the frame that the line's first stretch opens. It looks only one stretch past that
-// bit, so a recording's frames together cost only a few steps for each stretch.
-fn Receiver.read_bit(self, line: [Stretch], bit: Size) -> Bit {
-  proved require has_room_for_a_frame(@settings, line) and bit <= stop_bit_of(@settings.frame)
-  claim result == bit_of(@settings, line, line[0].start, bit)
+// Reads a bit of the frame that the first stretch opens. It looks only one stretch past that bit,
+// so a recording's frames together cost only a few steps for each stretch.
+fn Receiver.read_bit(self, joined: [Stretch], bit: Size) -> Bit {
+  proved require has_room_for_a_frame(@settings, joined) and bit <= stop_bit_of(@settings.frame)
+  claim result == bit_of(@settings, joined, joined[0].start, bit)
 
-  sample = line[0].start + @offset(bit)
-  after = line.find_where(stretch => stretch.start > sample) else line.size
-  latest = line[after - 1]
+  sample = joined[0].start + @offset(bit)
+  after = joined.find_where(stretch => stretch.start > sample) else joined.size
+  latest = joined[after - 1]
   if sample < latest.end() {
     return if @is_glitch(latest) { 1 } else { 0 }
   }
 
   // The line is high here, but a spike between two stretches that aren't glitches is read as low.
-  next = line.get(after) else return 1
+  next = joined.get(after) else return 1
   if @may_precede_spike(latest, next.start) and not @is_glitch(next) { 0 } else { 1 }
 }
 

@@ -488,27 +488,27 @@ fn stretches_in(noise: Noise) -> (List<Stretch>, Samples) {
 
 // Marks each low sample, and returns the runs of marks.
 fn model_runs(stretches: [Stretch], end: Samples) -> List<Stretch> {
-  var is_marked = List.filled(end + 1, false), line = List<Stretch>(), run = 0
+  var is_marked = List.filled(end + 1, false), runs = List<Stretch>(), run = 0
   for Stretch { start, length } in stretches {
     for mark in start..start + length { is_marked[mark] = true }
   }
 
   for mark in 0..is_marked.size {
-    if run > 0 and not is_marked[mark] { line.push(Stretch { start: mark - run, length: run }) }
+    if run > 0 and not is_marked[mark] { runs.push(Stretch { start: mark - run, length: run }) }
     run = if is_marked[mark] { run + 1 } else { 0 }
   }
 
-  line
+  runs
 }
 
 // Fills in a spike that follows a break, and starts again, until there's none left.
-fn model_line(stretches: [Stretch], end: Samples, settings: Settings) -> List<Stretch> {
+fn model_joined(stretches: [Stretch], end: Samples, settings: Settings) -> List<Stretch> {
   runs = model_runs(stretches, end)
   for i in 1..runs.size {
     start = runs[i - 1].start + runs[i - 1].length
     high = Stretch { start, length: runs[i].start - start }
     if runs[i - 1].length >= counted_frame_time(settings) and high.length <= settings.glitch_limit {
-      return model_line(runs + [high], end, settings)
+      return model_joined(runs + [high], end, settings)
     }
   }
 
@@ -517,12 +517,14 @@ fn model_line(stretches: [Stretch], end: Samples, settings: Settings) -> List<St
 
 // Returns the samples of each spike that lies between two stretches that aren't glitches.
 fn model_spikes(stretches: [Stretch], end: Samples, settings: Settings) -> List<Int> {
-  line = model_line(stretches, end, settings)
+  joined = model_joined(stretches, end, settings)
   var samples = List<Int>()
-  for i in 1..line.size {
-    from = line[i - 1].start + line[i - 1].length
-    if line[i].start - from <= settings.glitch_limit < min(line[i - 1].length, line[i].length) {
-      for sample in from..line[i].start { samples.push(sample) }
+  for i in 1..joined.size {
+    from = joined[i - 1].start + joined[i - 1].length
+    if joined[i].start - from
+        <= settings.glitch_limit
+        < min(joined[i - 1].length, joined[i].length) {
+      for sample in from..joined[i].start { samples.push(sample) }
     }
   }
 
@@ -533,9 +535,9 @@ fn model_spikes(stretches: [Stretch], end: Samples, settings: Settings) -> List<
 fn model_reading(stretches: [Stretch], end: Samples, settings: Settings) -> Reading {
   Settings { sample_rate, baud_rate, frame, glitch_limit } = settings
   frame_time = counted_frame_time(settings)
-  line = model_line(stretches, end, settings)
-  kept = line.filter(stretch => stretch.length > glitch_limit)
-  cut = line
+  joined = model_joined(stretches, end, settings)
+  kept = joined.filter(stretch => stretch.length > glitch_limit)
+  cut = joined
     .filter(low => {
       high = end - (low.start + low.length)
       high == 0 or (low.length >= frame_time and high <= glitch_limit)
@@ -591,7 +593,7 @@ fn model_reading(stretches: [Stretch], end: Samples, settings: Settings) -> Read
   }
 
   held_from = unfinished.min() else Int.max_value()
-  held_back = line.filter(stretch => stretch.start >= held_from)
+  held_back = joined.filter(stretch => stretch.start >= held_from)
   Reading {
     frame_time,
     events: events.filter(event => event.start < held_from),
@@ -636,7 +638,7 @@ test "the break events are the joined stretches, not held back, that classify ca
   (stretches, last_end) = stretches_in(noise)
   end = last_end + idle.samples()
   reading = read_frames(1, stretches, end, _ => settings)
-  breaks = model_line(stretches, end, settings)
+  breaks = model_joined(stretches, end, settings)
     .filter(low => not reading.held_back.has(low))
     .filter(low => classify(1, [low], _ => settings).verdicts == [:break])
   expect reading.events.filter(event => event.kind is :break(_))

@@ -3,7 +3,7 @@
 import ./lowline {
   DataBits, FrameShape, Rate, Refused, Samples, Settings, Stretch, classify, covers_frame, end_of,
   is_first_fault, is_read_right, is_readable, is_recording, is_right, is_true_of, is_usable,
-  joined_stretches, joins_into_a_line, offset_of, read_frames, runs_of, stop_bit_of,
+  joined_stretches, offset_of, read_frames, runs_are_separate, runs_of, stop_bit_of,
 }
 import ./proofs/breaks { break_of }
 import ./proofs/buffers
@@ -231,28 +231,28 @@ pub proof fn events_are_in_order(settings: Settings, stretches: [Stretch], end: 
 pub proof fn breaks_are_those_of_classify(
   settings: Settings,
   stretches: [Stretch],
-  line: [Stretch],
+  joined: [Stretch],
   end: Samples,
 ) {
-  require line == joined_stretches(settings, stretches)
+  require joined == joined_stretches(settings, stretches)
 
   claim if read_frames(0, stretches, end, _ => settings) returns reading {
-    classify(0, line, _ => settings) returns report
-      and reading.held_back.size <= line.size
-      and reading.held_back == line[line.size - reading.held_back.size..]
-      and (every i in 0..line.size - reading.held_back.size {
-        if report.verdicts[i] is :break { reading.events.has(break_of(line[i])) }
+    classify(0, joined, _ => settings) returns report
+      and reading.held_back.size <= joined.size
+      and reading.held_back == joined[joined.size - reading.held_back.size..]
+      and (every i in 0..joined.size - reading.held_back.size {
+        if report.verdicts[i] is :break { reading.events.has(break_of(joined[i])) }
       })
       and every event in reading.events {
         if event.kind is :break(_) {
-          any i in 0..line.size - reading.held_back.size {
-            event == break_of(line[i]) and report.verdicts[i] is :break
+          any i in 0..joined.size - reading.held_back.size {
+            event == break_of(joined[i]) and report.verdicts[i] is :break
           }
         }
       }
   } by {
-    breaks.held_back_is_a_tail(settings, line, end, 0, -1)
-    breaks.breaks_are_due(settings, line, end, 0, -1)
+    breaks.held_back_is_a_tail(settings, joined, end, 0, -1)
+    breaks.breaks_are_due(settings, joined, end, 0, -1)
   }
 }
 
@@ -285,13 +285,13 @@ pub proof fn noisy_break_is_logged_once(
         any event in reading.events { logs_all_of(event, from, to) }
       }
   } by {
-    spec line = joined_stretches(settings, stretches)
-    joins_into_a_line(stretches, end)
+    spec joined = joined_stretches(settings, stretches)
+    runs_are_separate(stretches, end)
     spikes.a_noisy_break_is_one_stretch(settings, runs, end, first, last)
-    spikes.events_begin_with_stretches(settings, line, end, 0, -1)
-    spikes.breaks_never_overlap(settings, line, end, 0, -1)
-    breaks.held_back_is_a_tail(settings, line, end, 0, -1)
-    breaks.breaks_are_due(settings, line, end, 0, -1)
+    spikes.events_begin_with_stretches(settings, joined, end, 0, -1)
+    spikes.breaks_never_overlap(settings, joined, end, 0, -1)
+    breaks.held_back_is_a_tail(settings, joined, end, 0, -1)
+    breaks.breaks_are_due(settings, joined, end, 0, -1)
   }
 }
 
@@ -315,23 +315,23 @@ pub proof fn whole_frame_of_low_line_is_shown(
     }
   } by {
     spec runs = runs_of(stretches)
-    spec line = joined_stretches(settings, stretches)
-    joins_into_a_line(stretches, end)
-    joining.a_recording_makes_a_line(settings, stretches, end)
+    spec joined = joined_stretches(settings, stretches)
+    runs_are_separate(stretches, end)
+    joining.joining_leaves_nothing_to_join(settings, stretches, end)
     joining.low_samples_make_one_run(stretches, end, from, to)
     prove every i in 0..runs.size {
       if spans(runs[i], from, to) {
-        any at in 0..line.size {
-          spans(line[at], from, to) and covers_frame(settings, line[at].length)
+        any at in 0..joined.size {
+          spans(joined[at], from, to) and covers_frame(settings, joined[at].length)
         }
       }
     } by {
       spikes.a_noisy_break_is_one_stretch(settings, runs, end, i, i)
     }
 
-    breaks.held_back_is_a_tail(settings, line, end, 0, -1)
-    breaks.breaks_are_due(settings, line, end, 0, -1)
-    breaks.nothing_is_held_back_after_a_break(settings, line, end, 0, -1)
+    breaks.held_back_is_a_tail(settings, joined, end, 0, -1)
+    breaks.breaks_are_due(settings, joined, end, 0, -1)
+    breaks.nothing_is_held_back_after_a_break(settings, joined, end, 0, -1)
   }
 }
 
@@ -346,9 +346,9 @@ pub proof fn open_break_is_the_held_back_break(
     (reading.open_break == stretch)
       == (reading.held_back.has(stretch) and covers_frame(settings, stretch.length))
   } by {
-    spec line = joined_stretches(settings, stretches)
-    breaks.held_back_is_a_tail(settings, line, end, 0, -1)
-    breaks.nothing_is_held_back_after_a_break(settings, line, end, 0, -1)
+    spec joined = joined_stretches(settings, stretches)
+    breaks.held_back_is_a_tail(settings, joined, end, 0, -1)
+    breaks.nothing_is_held_back_after_a_break(settings, joined, end, 0, -1)
   }
 }
 
@@ -393,9 +393,9 @@ pub proof fn spike_is_never_a_stop_bit(
       }
     }
   } by {
-    spec line = joined_stretches(settings, stretches)
-    joins_into_a_line(stretches, end)
-    spikes.a_stop_bit_is_high(settings, line, end, 0, -1)
+    spec joined = joined_stretches(settings, stretches)
+    runs_are_separate(stretches, end)
+    spikes.a_stop_bit_is_high(settings, joined, end, 0, -1)
     spikes.a_spike_is_read_as_low(settings, runs, end, at)
   }
 }
@@ -415,8 +415,8 @@ pub proof fn spikes_only_change_how_bits_are_read(
     reading.events == frames_due_from(settings, runs, end, 0, -1).events
       and reading.held_back == frames_due_from(settings, runs, end, 0, -1).held_back
   } by {
-    joins_into_a_line(stretches, end)
-    joining.a_line_is_bridged_already(settings, runs)
+    runs_are_separate(stretches, end)
+    joining.bridging_again_changes_nothing(settings, runs)
     no_breaks.only_frames_are_due(settings, runs, end, 0, -1)
   }
 }
@@ -473,14 +473,14 @@ pub proof fn buffers_are_read_as_the_whole(
 pub proof fn clean_frames_come_back_as_sent(traffic: Traffic) {
   require is_clean(traffic), traffic.end >= 0
 
-  claim read_frames(0, traffic.line, traffic.end, _ => traffic.settings) returns reading
+  claim read_frames(0, traffic.stretches, traffic.end, _ => traffic.settings) returns reading
     and reading.held_back.size == 0
     and reading.events.size == traffic.sent.size
     and every n, event in reading.events { is_as_sent(event, traffic, n) }
 
-  joining.a_line_is_joined_already(traffic.line, traffic.end)
-  clean_frames.the_stretches_stay_apart(traffic)
-  joining.a_line_is_bridged_already(traffic.settings, traffic.line)
+  joining.separate_stretches_are_runs(traffic.stretches, traffic.end)
+  clean_frames.nothing_is_joined(traffic)
+  joining.bridging_again_changes_nothing(traffic.settings, traffic.stretches)
   clean_frames.the_rest_is_read_as_sent(traffic, 0, 0, -1)
 }
 
@@ -493,7 +493,7 @@ pub proof fn some_traffic_is_clean() {
     settings: Settings { sample_rate: 4, baud_rate: 1, frame, glitch_limit: 2 },
     timing: Timing { sample_ticks: 51, bit_ticks: 200 },
     sent: [Sent { time: 0, value: 0 }, Sent { time: 2000, value: 0 }],
-    line: [Stretch { start: 0, length: 36 }, Stretch { start: 40, length: 35 }],
+    stretches: [Stretch { start: 0, length: 36 }, Stretch { start: 40, length: 35 }],
     end: 100,
   })
 }

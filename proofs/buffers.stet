@@ -1,8 +1,8 @@
 // Why a recording that's read in two buffers gives what it does whole.
 import ../lowline {
-  Settings, Stretch, awaits_spike_between_non_glitches, bits_of, covers_frame, due_from, end_of,
-  is_line, is_readable, is_recording, is_unfinished, is_within_half_a_bit, joined_stretches,
-  offset_of, preceded, reaches, stop_bit_of,
+  Settings, Stretch, are_separate, awaits_spike_between_non_glitches, bits_of, covers_frame,
+  due_from, end_of, is_readable, is_recording, is_unfinished, is_within_half_a_bit,
+  joined_stretches, offset_of, preceded, reaches, stop_bit_of,
 }
 import ./breaks
 import ./joining
@@ -17,7 +17,7 @@ proof fn the_past_is_forgotten(
   stop_sample: Int,
   other_stop: Int,
 ) {
-  require is_readable(settings), is_line(done + rest, end), 0 <= at <= rest.size
+  require is_readable(settings), are_separate(done + rest, end), 0 <= at <= rest.size
   require at == rest.size
     or stop_sample == other_stop
     or max(stop_sample, other_stop) < rest[at].start
@@ -26,79 +26,84 @@ proof fn the_past_is_forgotten(
     == due_from(settings, rest, end, at, other_stop)
 
   if at < rest.size {
-    spec line = done + rest
+    spec joined = done + rest
     spec start = rest[at].start
     spec next_stop = start + offset_of(settings, stop_bit_of(settings.frame))
     the_past_is_forgotten(settings, done, rest, end, at + 1, stop_sample, other_stop)
     the_past_is_forgotten(settings, done, rest, end, at + 1, next_stop, next_stop)
-    prove bits_of(settings, line, start) == bits_of(settings, rest, start)
+    prove bits_of(settings, joined, start) == bits_of(settings, rest, start)
   }
 }
 
-// Whether the first buffer's line, up to where it's held back, begins the whole recording's.
-spec fn is_continued(line: [Stretch], cut: Int, kept: Int, rest: [Stretch], end: Int) -> Bool {
-  0 <= kept <= line.size
+// Whether the first buffer's joined stretches, up to where they're held back, begin the whole
+// recording's.
+spec fn is_continued(joined: [Stretch], cut: Int, kept: Int, rest: [Stretch], end: Int) -> Bool {
+  0 <= kept <= joined.size
     and cut <= end
-    and is_line(line, cut)
-    and is_line(line[..kept] + rest, end)
-    and if kept < line.size {
-      rest.size > 0 and rest[0].start == line[kept].start and rest[0].length >= line[kept].length
+    and are_separate(joined, cut)
+    and are_separate(joined[..kept] + rest, end)
+    and if kept < joined.size {
+      rest.size > 0
+        and rest[0].start == joined[kept].start
+        and rest[0].length >= joined[kept].length
     } else {
       rest.size == 0 or rest[0].start >= cut
     }
 }
 
-spec fn held_from(line: [Stretch], cut: Int, kept: Int) -> Int {
-  if 0 <= kept < line.size { line[kept].start } else { cut }
+spec fn held_from(joined: [Stretch], cut: Int, kept: Int) -> Int {
+  if 0 <= kept < joined.size { joined[kept].start } else { cut }
 }
 
 // A stretch is only the first to be held back if the frame before it has stopped.
 proof fn finished_frames_stop_first(
   settings: Settings,
-  line: [Stretch],
+  joined: [Stretch],
   cut: Int,
   at: Int,
   stop_sample: Int,
 ) {
-  require is_readable(settings), is_line(line, cut), 0 <= at <= line.size
-  require not is_unfinished(settings, line, cut, stop_sample)
-  decreases line.size - at
+  require is_readable(settings), are_separate(joined, cut), 0 <= at <= joined.size
+  require not is_unfinished(settings, joined, cut, stop_sample)
+  decreases joined.size - at
 
-  spec kept = line.size - due_from(settings, line, cut, at, stop_sample).held_back.size
+  spec kept = joined.size - due_from(settings, joined, cut, at, stop_sample).held_back.size
 
-  claim at <= kept and stop_sample < held_from(line, cut, kept)
-  claim every i in at..kept { not reaches(settings, line[i], cut) }
-  claim kept == line.size or line[kept].length > settings.glitch_limit or end_of(line[kept]) == cut
+  claim at <= kept and stop_sample < held_from(joined, cut, kept)
+  claim every i in at..kept { not reaches(settings, joined[i], cut) }
+  claim kept == joined.size
+    or joined[kept].length > settings.glitch_limit
+    or end_of(joined[kept]) == cut
 
-  if at < line.size {
-    spec next_stop = line[at].start + offset_of(settings, stop_bit_of(settings.frame))
-    finished_frames_stop_first(settings, line, cut, at + 1, stop_sample)
-    if not is_unfinished(settings, line, cut, next_stop) {
-      finished_frames_stop_first(settings, line, cut, at + 1, next_stop)
+  if at < joined.size {
+    spec next_stop = joined[at].start + offset_of(settings, stop_bit_of(settings.frame))
+    finished_frames_stop_first(settings, joined, cut, at + 1, stop_sample)
+    if not is_unfinished(settings, joined, cut, next_stop) {
+      finished_frames_stop_first(settings, joined, cut, at + 1, next_stop)
     }
   }
 }
 
 proof fn a_finished_frame_is_read_alike(
   settings: Settings,
-  line: [Stretch],
+  joined: [Stretch],
   cut: Int,
   kept: Int,
   rest: [Stretch],
   end: Int,
   start: Int,
 ) {
-  spec whole = line[..kept] + rest
+  spec whole = joined[..kept] + rest
   spec stop_sample = start + offset_of(settings, stop_bit_of(settings.frame))
 
-  require is_continued(line, cut, kept, rest, end), stop_sample < held_from(line, cut, kept)
-  require every i in 0..kept { not reaches(settings, line[i], cut) }
-  require not awaits_spike_between_non_glitches(settings, line, cut, stop_sample)
-  require kept == line.size
-    or line[kept].length > settings.glitch_limit
-    or end_of(line[kept]) == cut
+  require is_continued(joined, cut, kept, rest, end), stop_sample < held_from(joined, cut, kept)
+  require every i in 0..kept { not reaches(settings, joined[i], cut) }
+  require not awaits_spike_between_non_glitches(settings, joined, cut, stop_sample)
+  require kept == joined.size
+    or joined[kept].length > settings.glitch_limit
+    or end_of(joined[kept]) == cut
 
-  claim bits_of(settings, whole, start) == bits_of(settings, line, start)
+  claim bits_of(settings, whole, start) == bits_of(settings, joined, start)
   claim not is_unfinished(settings, whole, end, stop_sample)
 
   prove every bit in 0..=stop_bit_of(settings.frame) {
@@ -108,7 +113,7 @@ proof fn a_finished_frame_is_read_alike(
 
 proof fn reading_resumes(
   settings: Settings,
-  line: [Stretch],
+  joined: [Stretch],
   cut: Int,
   kept: Int,
   rest: [Stretch],
@@ -116,31 +121,31 @@ proof fn reading_resumes(
   at: Int,
   stop_sample: Int,
 ) {
-  require is_readable(settings), is_continued(line, cut, kept, rest, end), 0 <= at <= kept
-  require not is_unfinished(settings, line, cut, stop_sample)
-  require due_from(settings, line, cut, at, stop_sample).held_back.size == line.size - kept
-  require every i in 0..kept { not reaches(settings, line[i], cut) }
+  require is_readable(settings), is_continued(joined, cut, kept, rest, end), 0 <= at <= kept
+  require not is_unfinished(settings, joined, cut, stop_sample)
+  require due_from(settings, joined, cut, at, stop_sample).held_back.size == joined.size - kept
+  require every i in 0..kept { not reaches(settings, joined[i], cut) }
   decreases kept - at
-  claim due_from(settings, line[..kept] + rest, end, at, stop_sample) == preceded(
+  claim due_from(settings, joined[..kept] + rest, end, at, stop_sample) == preceded(
     due_from(settings, rest, end, 0, -1),
-    due_from(settings, line, cut, at, stop_sample).events,
+    due_from(settings, joined, cut, at, stop_sample).events,
   )
 
-  finished_frames_stop_first(settings, line, cut, at, stop_sample)
+  finished_frames_stop_first(settings, joined, cut, at, stop_sample)
   if at == kept {
-    the_past_is_forgotten(settings, line[..kept], rest, end, 0, stop_sample, -1)
-    if at < line.size {
-      finished_frames_stop_first(settings, line, cut, at + 1, stop_sample)
-      spec next_stop = line[at].start + offset_of(settings, stop_bit_of(settings.frame))
-      breaks.held_back_is_a_tail(settings, line, cut, at + 1, next_stop)
+    the_past_is_forgotten(settings, joined[..kept], rest, end, 0, stop_sample, -1)
+    if at < joined.size {
+      finished_frames_stop_first(settings, joined, cut, at + 1, stop_sample)
+      spec next_stop = joined[at].start + offset_of(settings, stop_bit_of(settings.frame))
+      breaks.held_back_is_a_tail(settings, joined, cut, at + 1, next_stop)
     }
-  } else if opens_a_frame(settings, line[at], stop_sample) {
-    spec next_stop = line[at].start + offset_of(settings, stop_bit_of(settings.frame))
-    finished_frames_stop_first(settings, line, cut, at + 1, next_stop)
-    a_finished_frame_is_read_alike(settings, line, cut, kept, rest, end, line[at].start)
-    reading_resumes(settings, line, cut, kept, rest, end, at + 1, next_stop)
+  } else if opens_a_frame(settings, joined[at], stop_sample) {
+    spec next_stop = joined[at].start + offset_of(settings, stop_bit_of(settings.frame))
+    finished_frames_stop_first(settings, joined, cut, at + 1, next_stop)
+    a_finished_frame_is_read_alike(settings, joined, cut, kept, rest, end, joined[at].start)
+    reading_resumes(settings, joined, cut, kept, rest, end, at + 1, next_stop)
   } else {
-    reading_resumes(settings, line, cut, kept, rest, end, at + 1, stop_sample)
+    reading_resumes(settings, joined, cut, kept, rest, end, at + 1, stop_sample)
   }
 }
 
@@ -170,19 +175,19 @@ pub proof fn two_buffers_are_as_one(
     due.events,
   )
 
-  spec line = joined_stretches(settings, first)
-  spec kept = line.size - due.held_back.size
-  joining.a_recording_makes_a_line(settings, first, cut)
-  breaks.held_back_is_a_tail(settings, line, cut, 0, -1)
-  finished_frames_stop_first(settings, line, cut, 0, -1)
+  spec joined = joined_stretches(settings, first)
+  spec kept = joined.size - due.held_back.size
+  joining.joining_leaves_nothing_to_join(settings, first, cut)
+  breaks.held_back_is_a_tail(settings, joined, cut, 0, -1)
+  finished_frames_stop_first(settings, joined, cut, 0, -1)
   joining.joining_resumes(settings, first, cut, kept, second, end)
-  joining.a_recording_makes_a_line(settings, line[kept..] + second, end)
+  joining.joining_leaves_nothing_to_join(settings, joined[kept..] + second, end)
   reading_resumes(
     settings,
-    line,
+    joined,
     cut,
     kept,
-    joined_stretches(settings, line[kept..] + second),
+    joined_stretches(settings, joined[kept..] + second),
     end,
     0,
     -1,

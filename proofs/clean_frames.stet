@@ -1,7 +1,7 @@
 // Why clean frames come back as they were sent.
 import ../lowline {
-  Event, Settings, Stretch, bit_of, bits_of, covers_frame, due_from, end_of, is_apart, is_line,
-  is_readable, is_unfinished, is_within_half_a_bit, offset_of, reaches, stop_bit_of,
+  Event, Settings, Stretch, are_fully_joined, are_separate, bit_of, bits_of, covers_frame, due_from,
+  end_of, is_readable, is_unfinished, is_within_half_a_bit, offset_of, reaches, stop_bit_of,
 }
 import ./sender { Timing, edge, is_within_two_percent, sent_bits }
 
@@ -12,7 +12,7 @@ pub data Traffic {
   settings: Settings,
   timing: Timing,
   sent: List<Sent>,
-  line: List<Stretch>,
+  stretches: List<Stretch>,
   end: Int,
 }
 
@@ -38,15 +38,15 @@ pub spec fn is_sent_in_turn(traffic: Traffic) -> Bool {
 
 // Whether the stretches are just the runs of samples that were taken in low bits.
 pub spec fn is_recorded(traffic: Traffic) -> Bool {
-  is_line(traffic.line, traffic.end) and every sample in 0..traffic.end {
-    is_covered(traffic.line, sample) == is_sent_low(traffic, sample)
+  are_separate(traffic.stretches, traffic.end) and every sample in 0..traffic.end {
+    is_covered(traffic.stretches, sample) == is_sent_low(traffic, sample)
   }
 }
 
-pub spec fn is_covered(line: [Stretch], sample: Int) -> Bool {
+pub spec fn is_covered(stretches: [Stretch], sample: Int) -> Bool {
   opaque
 
-  any i in 0..line.size { line[i].start <= sample < end_of(line[i]) }
+  any i in 0..stretches.size { stretches[i].start <= sample < end_of(stretches[i]) }
 }
 
 pub spec fn is_sent_low(traffic: Traffic, sample: Int) -> Bool {
@@ -98,7 +98,7 @@ proof fn bits_are_in_order(traffic: Traffic, n: Int, bit: Int, later: Int, later
 proof fn a_bit_is_recorded(traffic: Traffic, n: Int, bit: Int, sample: Int) {
   require is_clean(traffic), 0 <= n < traffic.sent.size, 0 <= bit <= stop_bit(traffic)
   require is_in_bit(traffic, n, bit, sample)
-  claim is_covered(traffic.line, sample) == is_low_bit(traffic, n, bit)
+  claim is_covered(traffic.stretches, sample) == is_low_bit(traffic, n, bit)
 
   // No other bit has this sample.
   prove every other in 0..traffic.sent.size {
@@ -117,8 +117,8 @@ proof fn a_high_bit_is_no_spike(traffic: Traffic, n: Int, bit: Int) {
   spec to = first_sample(traffic, n, bit + 1)
 
   claim to - from > traffic.settings.glitch_limit and to <= traffic.end
-  claim every at in 0..traffic.line.size {
-    end_of(traffic.line[at]) <= from or to <= traffic.line[at].start
+  claim every at in 0..traffic.stretches.size {
+    end_of(traffic.stretches[at]) <= from or to <= traffic.stretches[at].start
   }
 
   sender.a_bit_is_no_false_start(
@@ -128,10 +128,10 @@ proof fn a_high_bit_is_no_spike(traffic: Traffic, n: Int, bit: Int) {
     bit,
     to - from,
   )
-  prove every at in 0..traffic.line.size {
-    end_of(traffic.line[at]) <= from or to <= traffic.line[at].start
+  prove every at in 0..traffic.stretches.size {
+    end_of(traffic.stretches[at]) <= from or to <= traffic.stretches[at].start
   } by {
-    spec sample = max(from, traffic.line[at].start)
+    spec sample = max(from, traffic.stretches[at].start)
     if sample < to { a_bit_is_recorded(traffic, n, bit, sample) }
   }
 }
@@ -149,20 +149,20 @@ spec fn is_part_of(stretch: Stretch, traffic: Traffic, n: Int) -> Bool {
 }
 
 proof fn a_stretch_is_part_of_its_frame(traffic: Traffic, at: Int, n: Int, bit: Int) {
-  require is_clean(traffic), 0 <= at < traffic.line.size, 0 <= n < traffic.sent.size
+  require is_clean(traffic), 0 <= at < traffic.stretches.size, 0 <= n < traffic.sent.size
   require 0 <= bit < stop_bit(traffic), is_low_bit(traffic, n, bit)
-  require is_in_bit(traffic, n, bit, traffic.line[at].start)
-  claim is_part_of(traffic.line[at], traffic, n)
+  require is_in_bit(traffic, n, bit, traffic.stretches[at].start)
+  claim is_part_of(traffic.stretches[at], traffic, n)
 
-  spec stretch = traffic.line[at]
+  spec stretch = traffic.stretches[at]
   spec time = traffic.sent[n].time
   spec stop = stop_bit(traffic)
   bits_are_in_order(traffic, n, 0, n, bit)
   bits_are_in_order(traffic, n, bit + 1, n, stop)
 
   // The samples on either side of it are high, so it has the whole of its first bit.
-  prove not is_covered(traffic.line, stretch.start - 1)
-    and not is_covered(traffic.line, end_of(stretch))
+  prove not is_covered(traffic.stretches, stretch.start - 1)
+    and not is_covered(traffic.stretches, end_of(stretch))
   if is_in_bit(traffic, n, bit, stretch.start - 1) {
     a_bit_is_recorded(traffic, n, bit, stretch.start - 1)
   }
@@ -181,12 +181,12 @@ proof fn a_stretch_is_part_of_its_frame(traffic: Traffic, at: Int, n: Int, bit: 
 }
 
 proof fn every_stretch_has_a_frame(traffic: Traffic, at: Int) {
-  require is_clean(traffic), 0 <= at < traffic.line.size
-  claim any n in 0..traffic.sent.size { is_part_of(traffic.line[at], traffic, n) }
-  claim end_of(traffic.line[at]) < traffic.end
+  require is_clean(traffic), 0 <= at < traffic.stretches.size
+  claim any n in 0..traffic.sent.size { is_part_of(traffic.stretches[at], traffic, n) }
+  claim end_of(traffic.stretches[at]) < traffic.end
 
-  spec stretch = traffic.line[at]
-  prove is_covered(traffic.line, stretch.start)
+  spec stretch = traffic.stretches[at]
+  prove is_covered(traffic.stretches, stretch.start)
   prove every n in 0..traffic.sent.size {
     every bit in 0..stop_bit(traffic) {
       if is_in_bit(traffic, n, bit, stretch.start) and is_low_bit(traffic, n, bit) {
@@ -200,12 +200,12 @@ proof fn every_stretch_has_a_frame(traffic: Traffic, at: Int) {
 }
 
 // None of the stretches is a break, so none takes in another.
-pub proof fn the_stretches_stay_apart(traffic: Traffic) {
+pub proof fn nothing_is_joined(traffic: Traffic) {
   require is_clean(traffic)
-  claim is_apart(traffic.settings, traffic.line)
+  claim are_fully_joined(traffic.settings, traffic.stretches)
 
-  prove every at in 0..traffic.line.size {
-    not covers_frame(traffic.settings, traffic.line[at].length)
+  prove every at in 0..traffic.stretches.size {
+    not covers_frame(traffic.settings, traffic.stretches[at].length)
   } by {
     every_stretch_has_a_frame(traffic, at)
   }
@@ -238,21 +238,22 @@ proof fn a_frame_is_read_as_sent(traffic: Traffic, n: Int) {
   spec settings = traffic.settings
   spec start = first_sample(traffic, n, 0)
 
-  claim bits_of(settings, traffic.line, start) == sent_bits(settings.frame, traffic.sent[n].value)
-  claim not is_unfinished(settings, traffic.line, traffic.end, stop_sample_of(traffic, n))
+  claim bits_of(settings, traffic.stretches, start)
+    == sent_bits(settings.frame, traffic.sent[n].value)
+  claim not is_unfinished(settings, traffic.stretches, traffic.end, stop_sample_of(traffic, n))
 
   // The stop bit is read while it lasts, and is too long for the frame to wait on a spike.
   the_stop_sample_is_in_the_stop_bit(traffic, n)
   a_high_bit_is_no_spike(traffic, n, stop_bit(traffic))
-  prove every at in 0..traffic.line.size {
-    traffic.line[at].length > settings.glitch_limit
-      and not reaches(settings, traffic.line[at], traffic.end)
+  prove every at in 0..traffic.stretches.size {
+    traffic.stretches[at].length > settings.glitch_limit
+      and not reaches(settings, traffic.stretches[at], traffic.end)
   } by {
     every_stretch_has_a_frame(traffic, at)
   }
 
   prove every i in 0..stop_bit(traffic) {
-    bit_of(settings, traffic.line, start, i + 1)
+    bit_of(settings, traffic.stretches, start, i + 1)
       == sent_bits(settings.frame, traffic.sent[n].value)[i]
   } by {
     spec sample = start + offset_of(settings, i + 1)
@@ -265,24 +266,24 @@ proof fn a_frame_is_read_as_sent(traffic: Traffic, n: Int) {
 // Whether a reader that has got this far has read just the frames before frame n.
 pub spec fn awaits(traffic: Traffic, n: Int, at: Int, stop_sample: Int) -> Bool {
   0 <= n <= traffic.sent.size
-    and 0 <= at <= traffic.line.size
+    and 0 <= at <= traffic.stretches.size
     and (n == 0 or first_sample(traffic, n - 1, stop_bit(traffic)) <= stop_sample)
     and if n < traffic.sent.size {
       stop_sample < first_sample(traffic, n, 0)
-        and (at == 0 or end_of(traffic.line[at - 1]) <= first_sample(traffic, n, 0))
+        and (at == 0 or end_of(traffic.stretches[at - 1]) <= first_sample(traffic, n, 0))
     }
 }
 
 // The next stretch is part of a frame that has been read, or else it opens the next frame.
 proof fn the_next_stretch_is_in_turn(traffic: Traffic, n: Int, at: Int, stop_sample: Int) {
   require is_clean(traffic), awaits(traffic, n, at, stop_sample)
-  claim if at == traffic.line.size {
+  claim if at == traffic.stretches.size {
     n == traffic.sent.size
-  } else if traffic.line[at].start <= stop_sample {
+  } else if traffic.stretches[at].start <= stop_sample {
     awaits(traffic, n, at + 1, stop_sample)
   } else {
     n < traffic.sent.size
-      and traffic.line[at].start == first_sample(traffic, n, 0)
+      and traffic.stretches[at].start == first_sample(traffic, n, 0)
       and awaits(traffic, n + 1, at + 1, stop_sample_of(traffic, n))
   }
 
@@ -297,25 +298,25 @@ proof fn the_next_stretch_is_in_turn(traffic: Traffic, n: Int, at: Int, stop_sam
     the_stop_sample_is_in_the_stop_bit(traffic, n)
 
     // Frame n's start bit was recorded, so a stretch that has it is still to come.
-    prove at < traffic.line.size and traffic.line[at].start <= first_sample(traffic, n, 0)
+    prove at < traffic.stretches.size and traffic.stretches[at].start <= first_sample(traffic, n, 0)
   }
 
-  if at < traffic.line.size { every_stretch_has_a_frame(traffic, at) }
+  if at < traffic.stretches.size { every_stretch_has_a_frame(traffic, at) }
 }
 
 pub proof fn the_rest_is_read_as_sent(traffic: Traffic, n: Int, at: Int, stop_sample: Int) {
   require is_clean(traffic), awaits(traffic, n, at, stop_sample)
-  decreases traffic.line.size - at
+  decreases traffic.stretches.size - at
 
-  spec due = due_from(traffic.settings, traffic.line, traffic.end, at, stop_sample)
+  spec due = due_from(traffic.settings, traffic.stretches, traffic.end, at, stop_sample)
 
   claim due.held_back.size == 0 and due.events.size == traffic.sent.size - n
   claim every i in 0..due.events.size { is_as_sent(due.events[i], traffic, n + i) }
 
   the_next_stretch_is_in_turn(traffic, n, at, stop_sample)
-  if at < traffic.line.size {
+  if at < traffic.stretches.size {
     every_stretch_has_a_frame(traffic, at)
-    if traffic.line[at].start <= stop_sample {
+    if traffic.stretches[at].start <= stop_sample {
       the_rest_is_read_as_sent(traffic, n, at + 1, stop_sample)
     } else {
       a_frame_is_read_as_sent(traffic, n)

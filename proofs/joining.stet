@@ -1,42 +1,49 @@
 // Facts about joining stretches.
 import ../lowline {
-  Settings, Stretch, bridges_into_a_line, end_of, is_apart, is_line, is_recording, joined_stretches,
-  joins_into_a_line, one_pass_is_enough, reaches, runs_of, with_breaks_bridged,
+  Settings, Stretch, are_fully_joined, are_separate, bridging_leaves_nothing_to_join, end_of,
+  is_recording, joined_stretches, one_pass_is_enough, reaches, runs_are_separate, runs_of,
+  with_breaks_bridged,
 }
 import ./clean_frames { is_covered }
 
-pub proof fn a_line_is_joined_already(line: [Stretch], end: Int) {
-  require is_line(line, end)
-  decreases line.size
-  claim runs_of(line) == line
+pub proof fn separate_stretches_are_runs(stretches: [Stretch], end: Int) {
+  require are_separate(stretches, end)
+  decreases stretches.size
+  claim runs_of(stretches) == stretches
 
-  if line.size > 0 { a_line_is_joined_already(line[..line.size - 1], end) }
+  if stretches.size > 0 {
+    separate_stretches_are_runs(stretches[..stretches.size - 1], end)
+  }
 }
 
-pub proof fn a_line_is_bridged_already(settings: Settings, line: [Stretch]) {
-  require is_apart(settings, line)
-  decreases line.size
-  claim with_breaks_bridged(settings, line) == line
+pub proof fn bridging_again_changes_nothing(settings: Settings, joined: [Stretch]) {
+  require are_fully_joined(settings, joined)
+  decreases joined.size
+  claim with_breaks_bridged(settings, joined) == joined
 
-  if line.size > 0 { a_line_is_bridged_already(settings, line[..line.size - 1]) }
+  if joined.size > 0 {
+    bridging_again_changes_nothing(settings, joined[..joined.size - 1])
+  }
 }
 
-pub proof fn a_recording_makes_a_line(settings: Settings, stretches: [Stretch], end: Int) {
+pub proof fn joining_leaves_nothing_to_join(settings: Settings, stretches: [Stretch], end: Int) {
   require is_recording(stretches, end), end <= Int.max_value()
 
-  spec line = joined_stretches(settings, stretches)
+  spec joined = joined_stretches(settings, stretches)
 
-  claim is_line(line, end) and is_apart(settings, line)
-  claim if line.size > 0 { stretches.size > 0 and stretches[0].start <= line[0].start }
+  claim are_separate(joined, end) and are_fully_joined(settings, joined)
+  claim if joined.size > 0 { stretches.size > 0 and stretches[0].start <= joined[0].start }
   claim if stretches.size > 0 and stretches[0].length > 0 {
-    line.size > 0 and line[0].start == stretches[0].start and line[0].length >= stretches[0].length
+    joined.size > 0
+      and joined[0].start == stretches[0].start
+      and joined[0].length >= stretches[0].length
   }
 
-  joins_into_a_line(stretches, end)
-  bridges_into_a_line(settings, runs_of(stretches), end)
+  runs_are_separate(stretches, end)
+  bridging_leaves_nothing_to_join(settings, runs_of(stretches), end)
 }
 
-// Later stretches can only change the last of a line, and only if it reaches the cut.
+// Later stretches can only change the last joined one, and only if it reaches the cut.
 pub proof fn joining_resumes(
   settings: Settings,
   first: [Stretch],
@@ -45,25 +52,25 @@ pub proof fn joining_resumes(
   second: [Stretch],
   end: Int,
 ) {
-  spec line = joined_stretches(settings, first)
+  spec joined = joined_stretches(settings, first)
 
   require is_recording(first, cut), is_recording(second, end), cut <= end <= Int.max_value()
-  require 0 <= kept <= line.size, every i in 0..kept { not reaches(settings, line[i], cut) }
+  require 0 <= kept <= joined.size, every i in 0..kept { not reaches(settings, joined[i], cut) }
   require every stretch in second { stretch.start >= cut }
   decreases second.size
 
   claim joined_stretches(settings, first + second)
-    == line[..kept] + joined_stretches(settings, line[kept..] + second)
+    == joined[..kept] + joined_stretches(settings, joined[kept..] + second)
 
-  a_recording_makes_a_line(settings, first, cut)
+  joining_leaves_nothing_to_join(settings, first, cut)
   if second.size == 0 {
-    a_line_is_joined_already(line[kept..], cut)
-    a_line_is_bridged_already(settings, line[kept..])
+    separate_stretches_are_runs(joined[kept..], cut)
+    bridging_again_changes_nothing(settings, joined[kept..])
   } else {
     spec fewer = second[..second.size - 1]
     joining_resumes(settings, first, cut, kept, fewer, end)
     one_pass_is_enough(settings, first + second, end)
-    one_pass_is_enough(settings, line[kept..] + second, end)
+    one_pass_is_enough(settings, joined[kept..] + second, end)
   }
 }
 
@@ -105,7 +112,7 @@ pub proof fn low_samples_make_one_run(stretches: [Stretch], end: Int, from: Int,
   claim any run in runs_of(stretches) { run.start <= from and to <= end_of(run) }
 
   spec runs = runs_of(stretches)
-  joins_into_a_line(stretches, end)
+  runs_are_separate(stretches, end)
   prove every i in 0..runs.size {
     if runs[i].start <= from < end_of(runs[i]) { to <= end_of(runs[i]) }
   } by {

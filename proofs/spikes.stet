@@ -1,8 +1,8 @@
 // Why a noisy break is logged once, and spikes never make a stop bit, or a break of shorter
 // stretches.
 import ../lowline {
-  Event, Settings, Stretch, bridges_into_a_line, covers_frame, due_from, end_of,
-  is_in_spike_between_non_glitches, is_line, is_low, is_readable, offset_of, stop_bit_of,
+  Event, Settings, Stretch, are_separate, bridging_leaves_nothing_to_join, covers_frame, due_from,
+  end_of, is_in_spike_between_non_glitches, is_low, is_readable, offset_of, stop_bit_of,
   with_breaks_bridged,
 }
 
@@ -33,18 +33,20 @@ pub proof fn a_noisy_break_is_one_stretch(
   first: Int,
   last: Int,
 ) {
-  require is_line(runs, end), end <= Int.max_value(), is_noisy_break(settings, runs, first, last)
+  require are_separate(runs, end),
+    end <= Int.max_value(),
+    is_noisy_break(settings, runs, first, last)
   decreases runs.size
 
-  spec line = with_breaks_bridged(settings, runs)
+  spec joined = with_breaks_bridged(settings, runs)
 
-  claim any at in 0..line.size {
-    spans(line[at], runs[first].start, end_of(runs[last]))
-      and covers_frame(settings, line[at].length)
+  claim any at in 0..joined.size {
+    spans(joined[at], runs[first].start, end_of(runs[last]))
+      and covers_frame(settings, joined[at].length)
   }
 
   spec fewer = runs[..runs.size - 1]
-  bridges_into_a_line(settings, fewer, end)
+  bridging_leaves_nothing_to_join(settings, fewer, end)
   if first < fewer.size {
     a_noisy_break_is_one_stretch(settings, fewer, end, first, min(last, fewer.size - 1))
   }
@@ -67,31 +69,31 @@ pub proof fn a_break_begins_with_a_whole_frame(settings: Settings, runs: [Stretc
 
 pub proof fn events_begin_with_stretches(
   settings: Settings,
-  line: [Stretch],
+  joined: [Stretch],
   end: Int,
   at: Int,
   stop_sample: Int,
 ) {
-  require is_readable(settings), 0 <= at <= line.size
-  decreases line.size - at
-  claim every event in due_from(settings, line, end, at, stop_sample).events {
-    any i in at..line.size { event.start == line[i].start }
+  require is_readable(settings), 0 <= at <= joined.size
+  decreases joined.size - at
+  claim every event in due_from(settings, joined, end, at, stop_sample).events {
+    any i in at..joined.size { event.start == joined[i].start }
   }
 }
 
 pub proof fn breaks_never_overlap(
   settings: Settings,
-  line: [Stretch],
+  joined: [Stretch],
   end: Int,
   at: Int,
   stop_sample: Int,
 ) {
-  require is_readable(settings), is_line(line, end), 0 <= at <= line.size
-  decreases line.size - at
+  require is_readable(settings), are_separate(joined, end), 0 <= at <= joined.size
+  decreases joined.size - at
 
-  spec events = due_from(settings, line, end, at, stop_sample).events
+  spec events = due_from(settings, joined, end, at, stop_sample).events
 
-  claim every event in events { at < line.size and event.start >= line[at].start }
+  claim every event in events { at < joined.size and event.start >= joined[at].start }
   claim every j in 0..events.size {
     every i in 0..j {
       if events[i].kind is :break(length) { events[i].start + length < events[j].start }
@@ -101,40 +103,40 @@ pub proof fn breaks_never_overlap(
 
 pub proof fn a_stop_bit_is_high(
   settings: Settings,
-  line: [Stretch],
+  joined: [Stretch],
   end: Int,
   at: Int,
   stop_sample: Int,
 ) {
-  require is_readable(settings), 0 <= at <= line.size
-  decreases line.size - at
+  require is_readable(settings), 0 <= at <= joined.size
+  decreases joined.size - at
 
   spec stop_offset = offset_of(settings, stop_bit_of(settings.frame))
 
-  claim every event in due_from(settings, line, end, at, stop_sample).events {
+  claim every event in due_from(settings, joined, end, at, stop_sample).events {
     if event.kind is :good(_) | :parity_error(_) {
-      not is_low(settings, line, event.start + stop_offset)
-        and not is_in_spike_between_non_glitches(settings, line, event.start + stop_offset)
+      not is_low(settings, joined, event.start + stop_offset)
+        and not is_in_spike_between_non_glitches(settings, joined, event.start + stop_offset)
     }
   }
 
-  if at < line.size {
-    a_stop_bit_is_high(settings, line, end, at + 1, stop_sample)
-    a_stop_bit_is_high(settings, line, end, at + 1, line[at].start + stop_offset)
+  if at < joined.size {
+    a_stop_bit_is_high(settings, joined, end, at + 1, stop_sample)
+    a_stop_bit_is_high(settings, joined, end, at + 1, joined[at].start + stop_offset)
   }
 }
 
 // A spike between two runs that aren't glitches is part of a break, or else is still such a spike.
 pub proof fn a_spike_is_read_as_low(settings: Settings, runs: [Stretch], end: Int, at: Int) {
-  require is_line(runs, end), end <= Int.max_value()
+  require are_separate(runs, end), end <= Int.max_value()
   require 0 <= at < runs.size - 1, runs[at + 1].start - end_of(runs[at]) <= settings.glitch_limit
   require min(runs[at].length, runs[at + 1].length) > settings.glitch_limit
   decreases runs.size
 
-  spec line = with_breaks_bridged(settings, runs)
+  spec joined = with_breaks_bridged(settings, runs)
 
   claim every sample in end_of(runs[at])..runs[at + 1].start {
-    is_low(settings, line, sample) or is_in_spike_between_non_glitches(settings, line, sample)
+    is_low(settings, joined, sample) or is_in_spike_between_non_glitches(settings, joined, sample)
   }
 
   spec fewer = runs[..runs.size - 1]
