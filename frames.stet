@@ -59,7 +59,8 @@ fn read_with(port: Int, stretches: [Stretch], end: Samples, settings: Settings) 
   }
 
   receiver = Receiver.new(port, settings)
-  receiver.read(receiver.join(port, stretches, end), end)
+  joined = receiver.join(port, stretches, end)
+  receiver.scan(joined, end)
 }
 
 // A port's settings, once they're known to be fit for reading frames.
@@ -130,49 +131,54 @@ fn Receiver.join(self, port: Int, stretches: [Stretch], end: Samples) -> List<St
   joined
 }
 
-// Reads a recording's stretches, once they're joined.
-fn Receiver.read(self, joined: [Stretch], end: Samples) -> Reading {
+// Goes through the joined stretches and gives their events, until it meets one that has to wait for
+// the next buffer. That one and the rest are held back.
+fn Receiver.scan(self, joined: [Stretch], end: Samples) -> Reading {
   proved require are_separate(joined, end) and are_fully_joined(@settings, joined)
   claim is_read_right(result, joined, end, @settings)
 
   stop_offset = @offset(@settings.frame.stop_bit())
 
-  // A stretch that reaches the end may go on in the next buffer, so nothing is read from its start.
-  known_until = if joined.last() is some(last) and @reaches(last, end) { last.start } else { end }
+  // Two things wait. One is a stretch that may go on in the next buffer, which only the last can.
+  // The other is a frame whose stop sample can't be read yet.
+  unfinished_from = @unfinished_start(joined, end) else end
+  undecided_from = @first_undecided_sample(joined, end)
 
-  // Nor is a bit read in high line that may yet turn out to be a spike.
-  bits_known_until = @undecided_spike(joined, end) else known_until
+  // A stretch that starts before this belongs to the latest frame. It's one past that frame's stop
+  // sample, and 0 until there is a frame.
+  var next_frame_from: Samples = 0
 
-  var events = List<Event>(), stop_sample = -1
+  var events = List<Event>()
   for at, stretch in joined {
     invariant events.size <= at
     invariant due_from(@settings, joined, end, 0, -1)
-      == preceded(due_from(@settings, joined, end, at, stop_sample), events)
+      == preceded(due_from(@settings, joined, end, at, next_frame_from - 1), events)
 
     start = stretch.start
-    if start >= known_until { return @reading(events, joined[at..]) }
+    if start >= unfinished_from { return @finish(events, held_back: joined[at..]) }
 
     verdict = @thresholds.verdict(stretch.length)
     if verdict is :break {
       events.push(Event { start, kind: :break(stretch.length) })
-    } else if verdict is :glitch or start <= stop_sample {
+    } else if verdict is :glitch or start < next_frame_from {
       continue
     } else if stretch.length <= @settings.half_bit() {
       events.push(Event { start, kind: :false_start })
-    } else if stop_offset < bits_known_until - start {
+    } else if stop_offset < undecided_from - start {
       proof earlier_stretches_are_not_read(@settings, joined, at)
-      events.push(Event { start, kind: @read_frame(joined[at..]) })
-      stop_sample = start + stop_offset
+      events.push(Event { start, kind: @decode_frame(joined[at..]) })
+      next_frame_from = start + stop_offset + 1
     } else {
-      return @reading(events, joined[at..])
+      return @finish(events, held_back: joined[at..])
     }
   }
 
-  @reading(events, [])
+  @finish(events, held_back: [])
 }
 
-// A break outlasts any frame that it begins in, so only the last held-back stretch can be one.
-fn Receiver.reading(self, take events: List<Event>, held_back: [Stretch]) -> Reading {
+// Returns the reading, with any open break. A break outlasts any frame that it begins in, so only
+// the last held-back stretch can be one.
+fn Receiver.finish(self, take events: List<Event>, held_back: [Stretch]) -> Reading {
   open_break: Stretch? = if held_back.last() is some(last)
       and @thresholds.verdict(last.length) is :break {
     last
@@ -193,25 +199,41 @@ fn Receiver.reaches(self, stretch: Stretch, sample: Samples) -> Bool {
   sample - stretch.end() <= if is_break { @thresholds.glitch_limit } else { 0 }
 }
 
-// Returns the start of high line that later samples could still make a spike between two stretches
-// that aren't glitches. It lasts until the end, or until a stretch that may yet outgrow a glitch.
-fn Receiver.undecided_spike(self, joined: [Stretch], end: Samples) -> Samples? {
+// Returns the start of the last stretch, if it may go on in the next buffer.
+fn Receiver.unfinished_start(self, joined: [Stretch], end: Samples) -> Samples? {
   proved require are_separate(joined, end)
 
   last = try joined.last()
-  if not @reaches(last, end) {
-    return if @may_precede_spike(last, end) { last.end() } else { none }
-  }
-
-  before = try joined.get(joined.size - 2)
-  if @is_glitch(last) and @may_precede_spike(before, last.start) { before.end() } else { none }
+  if @reaches(last, end) { last.start } else { none }
 }
 
-// Whether the stretch isn't a glitch, and high line from its end up to this sample is only a spike.
-fn Receiver.may_precede_spike(self, stretch: Stretch, sample: Samples) -> Bool {
-  proved require end_of(stretch) <= sample
+// Returns the first sample at which no bit can be read until the next buffer has come. That's the
+// earliest of the end, the start of a stretch that may go on, and the start of high line that may
+// yet turn out to be a spike between two stretches that aren't glitches.
+fn Receiver.first_undecided_sample(self, joined: [Stretch], end: Samples) -> Samples {
+  proved require are_separate(joined, end) and are_fully_joined(@settings, joined)
+  claim every stop_sample: Int {
+    is_unfinished(@settings, joined, end, stop_sample) == (stop_sample >= result)
+  }
 
-  not @is_glitch(stretch) and sample - stretch.end() <= @thresholds.glitch_limit
+  last = joined.last() else return end
+  if not @reaches(last, end) {
+    // The line is high at the end, but may go low again at once.
+    return if not @is_glitch(last) and @is_spike(last.end(), end) { last.end() } else { end }
+  }
+
+  // The last stretch may go on. If it's a glitch so far, it may not stay one.
+  before = joined.get(joined.size - 2) else return last.start
+  if @is_glitch(last) and not @is_glitch(before) and @is_spike(before.end(), last.start) {
+    before.end()
+  } else {
+    last.start
+  }
+}
+
+// Whether high line from one sample up to another is short enough to be a spike.
+fn Receiver.is_spike(self, from: Samples, to: Samples) -> Bool {
+  to - from <= @thresholds.glitch_limit
 }
 
 fn Receiver.is_glitch(self, stretch: Stretch) -> Bool {
@@ -219,7 +241,7 @@ fn Receiver.is_glitch(self, stretch: Stretch) -> Bool {
 }
 
 // Reads the frame that the first stretch opens.
-fn Receiver.read_frame(self, joined: [Stretch]) -> EventKind {
+fn Receiver.decode_frame(self, joined: [Stretch]) -> EventKind {
   proved require has_room_for_a_frame(@settings, joined)
   claim result == kind_of(@settings.frame, bits_of(@settings, joined, joined[0].start))
 
@@ -229,21 +251,21 @@ fn Receiver.read_frame(self, joined: [Stretch]) -> EventKind {
   for place in 0..frame.data_bits {
     invariant value == value_of(bits[..place]) and ones == bits[..place].sum()
 
-    bit = @read_bit(joined, place + 1)
+    bit = @decode_bit(joined, place + 1)
     value += bit << place
     ones += bit
   }
 
-  if @read_bit(joined, frame.stop_bit()) == 0 { return :framing_error(value) }
+  if @decode_bit(joined, frame.stop_bit()) == 0 { return :framing_error(value) }
   due = parity_bit(frame.parity, ones) else return :good(value)
-  if @read_bit(joined, frame.data_bits + 1) == due { :good(value) } else { :parity_error(value) }
+  if @decode_bit(joined, frame.data_bits + 1) == due { :good(value) } else { :parity_error(value) }
 }
 
 type Bit = Int where 0 <= it <= 1
 
 // Reads a bit of the frame that the first stretch opens. It looks only one stretch past that bit,
 // so a recording's frames together cost only a few steps for each stretch.
-fn Receiver.read_bit(self, joined: [Stretch], bit: Size) -> Bit {
+fn Receiver.decode_bit(self, joined: [Stretch], bit: Size) -> Bit {
   proved require has_room_for_a_frame(@settings, joined) and bit <= stop_bit_of(@settings.frame)
   claim result == bit_of(@settings, joined, joined[0].start, bit)
 
@@ -256,7 +278,8 @@ fn Receiver.read_bit(self, joined: [Stretch], bit: Size) -> Bit {
 
   // The line is high here, but a spike between two stretches that aren't glitches is read as low.
   next = joined.get(after) else return 1
-  if @may_precede_spike(latest, next.start) and not @is_glitch(next) { 0 } else { 1 }
+  if @is_glitch(latest) or @is_glitch(next) { return 1 }
+  if @is_spike(latest.end(), next.start) { 0 } else { 1 }
 }
 
 // Returns how many samples after a frame's start this bit is read. The start bit is bit 0.

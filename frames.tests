@@ -76,7 +76,7 @@ test "each new refusal names the port and says what's wrong" {
 }
 
 fn frame_of(pairs: [(Samples, Samples)], settings: Settings = ten_x) -> EventKind {
-  Receiver.new(1, settings).read_frame(lows(pairs))
+  Receiver.new(1, settings).decode_frame(lows(pairs))
 }
 
 test "a frame's data bits come lowest first, and low is 0" {
