@@ -128,6 +128,14 @@ pub spec fn offset_of(settings: Settings, bit: Int) -> Int {
   (2 * bit + 1) * settings.sample_rate / (2 * settings.baud_rate)
 }
 
+// Where the first stop bit is read, in the frame that has this start.
+pub spec fn stop_sample_of(settings: Settings, start: Int) -> Int {
+  start + offset_of(settings, stop_bit_of(settings.frame))
+}
+
+// This stands for the latest frame's stop sample until there is a frame. It's before every start.
+internal const no_frame_yet = -1
+
 // Whether a stretch that isn't a glitch covers this sample.
 pub spec fn is_low(settings: Settings, joined: [Stretch], sample: Int) -> Bool {
   any i in 0..joined.size {
@@ -263,7 +271,7 @@ pub spec fn due_from(
     return preceded(rest, [Event { start, kind: :false_start }])
   }
 
-  next_stop = start + offset_of(settings, stop_bit_of(settings.frame))
+  next_stop = stop_sample_of(settings, start)
   if is_unfinished(settings, joined, end, next_stop) { return unfinished }
   kind = kind_of(settings.frame, bits_of(settings, joined, start))
   preceded(due_from(settings, joined, end, at + 1, next_stop), [Event { start, kind }])
@@ -285,8 +293,8 @@ pub spec fn is_read_right(
   is_readable(settings)
     and covers_frame(settings, reading.frame_time)
     and not covers_frame(settings, reading.frame_time - 1)
-    and reading.events == due_from(settings, joined, end, 0, -1).events
-    and reading.held_back == due_from(settings, joined, end, 0, -1).held_back
+    and reading.events == due_from(settings, joined, end, 0, no_frame_yet).events
+    and reading.held_back == due_from(settings, joined, end, 0, no_frame_yet).held_back
     and reading.open_break == open_break_of(settings, reading.held_back)
 }
 
@@ -294,5 +302,5 @@ pub spec fn is_read_right(
 spec fn has_room_for_a_frame(settings: Settings, joined: [Stretch]) -> Bool {
   joined.size > 0
     and are_separate(joined, Int.max_value())
-    and joined[0].start + offset_of(settings, stop_bit_of(settings.frame)) <= Int.max_value()
+    and stop_sample_of(settings, joined[0].start) <= Int.max_value()
 }

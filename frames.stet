@@ -151,7 +151,7 @@ fn Receiver.scan(self, joined: [Stretch], end: Samples) -> Reading {
   var events = List<Event>()
   for at, stretch in joined {
     invariant events.size <= at
-    invariant due_from(@settings, joined, end, 0, -1)
+    invariant due_from(@settings, joined, end, 0, no_frame_yet)
       == preceded(due_from(@settings, joined, end, at, next_frame_from - 1), events)
 
     start = stretch.start
@@ -286,7 +286,7 @@ fn Receiver.decode_bit(self, joined: [Stretch], bit: Size) -> Bit {
 fn Receiver.offset(self, bit: Size) -> Samples {
   proved require bit <= stop_bit_of(@settings.frame)
   claim result == offset_of(@settings, bit)
-  claim result <= offset_of(@settings, stop_bit_of(@settings.frame))
+  claim result <= stop_sample_of(@settings, 0)
 
   Int(i128(2 * bit + 1) * @settings.sample_rate / (2 * i128(@settings.baud_rate)))
 }

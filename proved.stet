@@ -3,7 +3,7 @@
 import ./lowline {
   DataBits, FrameShape, Rate, Refused, Samples, Settings, Stretch, classify, covers_frame, end_of,
   is_first_fault, is_read_right, is_readable, is_recording, is_right, is_true_of, is_usable,
-  joined_stretches, offset_of, read_frames, runs_are_separate, runs_of, stop_bit_of,
+  joined_stretches, no_frame_yet, read_frames, runs_are_separate, runs_of, stop_sample_of,
 }
 import ./proofs/breaks { break_of }
 import ./proofs/buffers
@@ -222,7 +222,8 @@ pub proof fn events_are_in_order(settings: Settings, stretches: [Stretch], end: 
   claim if read_frames(0, stretches, end, _ => settings) returns reading {
     every i in 1..reading.events.size { reading.events[i - 1].start < reading.events[i].start }
   } by {
-    breaks.events_are_in_order(settings, joined_stretches(settings, stretches), end, 0, -1)
+    spec joined = joined_stretches(settings, stretches)
+    breaks.events_are_in_order(settings, joined, end, 0, no_frame_yet)
   }
 }
 
@@ -251,8 +252,8 @@ pub proof fn breaks_are_those_of_classify(
         }
       }
   } by {
-    breaks.held_back_is_a_tail(settings, joined, end, 0, -1)
-    breaks.breaks_are_due(settings, joined, end, 0, -1)
+    breaks.held_back_is_a_tail(settings, joined, end, 0, no_frame_yet)
+    breaks.breaks_are_due(settings, joined, end, 0, no_frame_yet)
   }
 }
 
@@ -288,10 +289,10 @@ pub proof fn noisy_break_is_logged_once(
     spec joined = joined_stretches(settings, stretches)
     runs_are_separate(stretches, end)
     spikes.a_noisy_break_is_one_stretch(settings, runs, end, first, last)
-    spikes.events_begin_with_stretches(settings, joined, end, 0, -1)
-    spikes.breaks_never_overlap(settings, joined, end, 0, -1)
-    breaks.held_back_is_a_tail(settings, joined, end, 0, -1)
-    breaks.breaks_are_due(settings, joined, end, 0, -1)
+    spikes.events_begin_with_stretches(settings, joined, end, 0, no_frame_yet)
+    spikes.breaks_never_overlap(settings, joined, end, 0, no_frame_yet)
+    breaks.held_back_is_a_tail(settings, joined, end, 0, no_frame_yet)
+    breaks.breaks_are_due(settings, joined, end, 0, no_frame_yet)
   }
 }
 
@@ -329,9 +330,9 @@ pub proof fn whole_frame_of_low_line_is_shown(
       spikes.a_noisy_break_is_one_stretch(settings, runs, end, i, i)
     }
 
-    breaks.held_back_is_a_tail(settings, joined, end, 0, -1)
-    breaks.breaks_are_due(settings, joined, end, 0, -1)
-    breaks.nothing_is_held_back_after_a_break(settings, joined, end, 0, -1)
+    breaks.held_back_is_a_tail(settings, joined, end, 0, no_frame_yet)
+    breaks.breaks_are_due(settings, joined, end, 0, no_frame_yet)
+    breaks.nothing_is_held_back_after_a_break(settings, joined, end, 0, no_frame_yet)
   }
 }
 
@@ -347,8 +348,8 @@ pub proof fn open_break_is_the_held_back_break(
       == (reading.held_back.has(stretch) and covers_frame(settings, stretch.length))
   } by {
     spec joined = joined_stretches(settings, stretches)
-    breaks.held_back_is_a_tail(settings, joined, end, 0, -1)
-    breaks.nothing_is_held_back_after_a_break(settings, joined, end, 0, -1)
+    breaks.held_back_is_a_tail(settings, joined, end, 0, no_frame_yet)
+    breaks.nothing_is_held_back_after_a_break(settings, joined, end, 0, no_frame_yet)
   }
 }
 
@@ -368,7 +369,7 @@ pub proof fn break_begins_with_a_whole_frame(
     }
   } by {
     spikes.a_break_begins_with_a_whole_frame(settings, runs_of(stretches))
-    breaks.breaks_are_due(settings, joined_stretches(settings, stretches), end, 0, -1)
+    breaks.breaks_are_due(settings, joined_stretches(settings, stretches), end, 0, no_frame_yet)
   }
 }
 
@@ -381,21 +382,20 @@ pub proof fn spike_is_never_a_stop_bit(
   at: Int,
 ) {
   spec runs = runs_of(stretches)
-  spec stop_offset = offset_of(settings, stop_bit_of(settings.frame))
 
   require 0 <= at < runs.size - 1, runs[at + 1].start - end_of(runs[at]) <= settings.glitch_limit
   require min(runs[at].length, runs[at + 1].length) > settings.glitch_limit
 
   claim if read_frames(0, stretches, end, _ => settings) returns reading {
     every event in reading.events {
-      if end_of(runs[at]) <= event.start + stop_offset < runs[at + 1].start {
+      if end_of(runs[at]) <= stop_sample_of(settings, event.start) < runs[at + 1].start {
         event.kind is not :good(_) | :parity_error(_)
       }
     }
   } by {
     spec joined = joined_stretches(settings, stretches)
     runs_are_separate(stretches, end)
-    spikes.a_stop_bit_is_high(settings, joined, end, 0, -1)
+    spikes.a_stop_bit_is_high(settings, joined, end, 0, no_frame_yet)
     spikes.a_spike_is_read_as_low(settings, runs, end, at)
   }
 }
@@ -412,12 +412,12 @@ pub proof fn spikes_only_change_how_bits_are_read(
   require has_no_break(settings, runs)
 
   claim if read_frames(0, stretches, end, _ => settings) returns reading {
-    reading.events == frames_due_from(settings, runs, end, 0, -1).events
-      and reading.held_back == frames_due_from(settings, runs, end, 0, -1).held_back
+    reading.events == frames_due_from(settings, runs, end, 0, no_frame_yet).events
+      and reading.held_back == frames_due_from(settings, runs, end, 0, no_frame_yet).held_back
   } by {
     runs_are_separate(stretches, end)
     joining.bridging_again_changes_nothing(settings, runs)
-    no_breaks.only_frames_are_due(settings, runs, end, 0, -1)
+    no_breaks.only_frames_are_due(settings, runs, end, 0, no_frame_yet)
   }
 }
 
@@ -437,7 +437,8 @@ pub proof fn stretches_of_length_0_never_matter(
       and every stretch in reading.held_back { stretch.length > 0 }
   } by {
     joining.joining_leaves_out_length_0(stretches, end)
-    breaks.held_back_is_a_tail(settings, joined_stretches(settings, stretches), end, 0, -1)
+    spec joined = joined_stretches(settings, stretches)
+    breaks.held_back_is_a_tail(settings, joined, end, 0, no_frame_yet)
   }
 }
 
@@ -481,7 +482,7 @@ pub proof fn clean_frames_come_back_as_sent(traffic: Traffic) {
   joining.separate_stretches_are_runs(traffic.stretches, traffic.end)
   clean_frames.nothing_is_joined(traffic)
   joining.bridging_again_changes_nothing(traffic.settings, traffic.stretches)
-  clean_frames.the_rest_is_read_as_sent(traffic, 0, 0, -1)
+  clean_frames.the_rest_is_read_as_sent(traffic, 0, 0, no_frame_yet)
 }
 
 // That isn't true merely because no traffic is clean. This is two zero bytes, back to back and 2%

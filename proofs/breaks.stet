@@ -1,7 +1,7 @@
 // Why the events are in order, and the break events are the joined stretches that are breaks.
 import ../lowline {
-  Event, Settings, Stretch, are_fully_joined, are_separate, covers_frame, due_from, is_readable,
-  offset_of, stop_bit_of,
+  Event, Settings, Stretch, are_fully_joined, are_separate, covers_frame, due_from, end_of,
+  is_readable, stop_sample_of,
 }
 
 pub proof fn events_are_in_order(
@@ -86,9 +86,10 @@ pub proof fn nothing_is_held_back_after_a_break(
   claim every i in held_from..joined.size - 1 { not covers_frame(settings, joined[i].length) }
 
   if at < joined.size {
-    spec stop_offset = offset_of(settings, stop_bit_of(settings.frame))
     prove every stretch in joined {
-      if covers_frame(settings, stretch.length) { stop_offset < stretch.length }
+      if covers_frame(settings, stretch.length) {
+        stop_sample_of(settings, stretch.start) < end_of(stretch)
+      }
     }
 
     nothing_is_held_back_after_a_break(settings, joined, end, at + 1, stop_sample)
@@ -97,7 +98,7 @@ pub proof fn nothing_is_held_back_after_a_break(
       joined,
       end,
       at + 1,
-      joined[at].start + stop_offset,
+      stop_sample_of(settings, joined[at].start),
     )
   }
 }

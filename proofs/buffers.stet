@@ -2,7 +2,7 @@
 import ../lowline {
   Settings, Stretch, are_separate, awaits_spike_between_non_glitches, bits_of, covers_frame,
   due_from, end_of, is_readable, is_recording, is_unfinished, is_within_half_a_bit,
-  joined_stretches, offset_of, preceded, reaches, stop_bit_of,
+  joined_stretches, no_frame_yet, offset_of, preceded, reaches, stop_bit_of, stop_sample_of,
 }
 import ./breaks
 import ./joining
@@ -28,7 +28,7 @@ proof fn the_past_is_forgotten(
   if at < rest.size {
     spec joined = done + rest
     spec start = rest[at].start
-    spec next_stop = start + offset_of(settings, stop_bit_of(settings.frame))
+    spec next_stop = stop_sample_of(settings, start)
     the_past_is_forgotten(settings, done, rest, end, at + 1, stop_sample, other_stop)
     the_past_is_forgotten(settings, done, rest, end, at + 1, next_stop, next_stop)
     prove bits_of(settings, joined, start) == bits_of(settings, rest, start)
@@ -76,7 +76,7 @@ proof fn finished_frames_stop_first(
     or end_of(joined[kept]) == cut
 
   if at < joined.size {
-    spec next_stop = joined[at].start + offset_of(settings, stop_bit_of(settings.frame))
+    spec next_stop = stop_sample_of(settings, joined[at].start)
     finished_frames_stop_first(settings, joined, cut, at + 1, stop_sample)
     if not is_unfinished(settings, joined, cut, next_stop) {
       finished_frames_stop_first(settings, joined, cut, at + 1, next_stop)
@@ -94,7 +94,7 @@ proof fn a_finished_frame_is_read_alike(
   start: Int,
 ) {
   spec whole = joined[..kept] + rest
-  spec stop_sample = start + offset_of(settings, stop_bit_of(settings.frame))
+  spec stop_sample = stop_sample_of(settings, start)
 
   require is_continued(joined, cut, kept, rest, end), stop_sample < held_from(joined, cut, kept)
   require every i in 0..kept { not reaches(settings, joined[i], cut) }
@@ -127,20 +127,20 @@ proof fn reading_resumes(
   require every i in 0..kept { not reaches(settings, joined[i], cut) }
   decreases kept - at
   claim due_from(settings, joined[..kept] + rest, end, at, stop_sample) == preceded(
-    due_from(settings, rest, end, 0, -1),
+    due_from(settings, rest, end, 0, no_frame_yet),
     due_from(settings, joined, cut, at, stop_sample).events,
   )
 
   finished_frames_stop_first(settings, joined, cut, at, stop_sample)
   if at == kept {
-    the_past_is_forgotten(settings, joined[..kept], rest, end, 0, stop_sample, -1)
+    the_past_is_forgotten(settings, joined[..kept], rest, end, 0, stop_sample, no_frame_yet)
     if at < joined.size {
       finished_frames_stop_first(settings, joined, cut, at + 1, stop_sample)
-      spec next_stop = joined[at].start + offset_of(settings, stop_bit_of(settings.frame))
+      spec next_stop = stop_sample_of(settings, joined[at].start)
       breaks.held_back_is_a_tail(settings, joined, cut, at + 1, next_stop)
     }
   } else if opens_a_frame(settings, joined[at], stop_sample) {
-    spec next_stop = joined[at].start + offset_of(settings, stop_bit_of(settings.frame))
+    spec next_stop = stop_sample_of(settings, joined[at].start)
     finished_frames_stop_first(settings, joined, cut, at + 1, next_stop)
     a_finished_frame_is_read_alike(settings, joined, cut, kept, rest, end, joined[at].start)
     reading_resumes(settings, joined, cut, kept, rest, end, at + 1, next_stop)
@@ -167,19 +167,20 @@ pub proof fn two_buffers_are_as_one(
   require is_recording(first, cut), is_recording(second, end)
   require every stretch in second { stretch.start >= cut }
 
-  spec due = due_from(settings, joined_stretches(settings, first), cut, 0, -1)
+  spec due = due_from(settings, joined_stretches(settings, first), cut, 0, no_frame_yet)
 
   claim is_recording(due.held_back + second, end)
-  claim due_from(settings, joined_stretches(settings, first + second), end, 0, -1) == preceded(
-    due_from(settings, joined_stretches(settings, due.held_back + second), end, 0, -1),
-    due.events,
-  )
+  claim due_from(settings, joined_stretches(settings, first + second), end, 0, no_frame_yet)
+    == preceded(
+      due_from(settings, joined_stretches(settings, due.held_back + second), end, 0, no_frame_yet),
+      due.events,
+    )
 
   spec joined = joined_stretches(settings, first)
   spec kept = joined.size - due.held_back.size
   joining.joining_leaves_nothing_to_join(settings, first, cut)
-  breaks.held_back_is_a_tail(settings, joined, cut, 0, -1)
-  finished_frames_stop_first(settings, joined, cut, 0, -1)
+  breaks.held_back_is_a_tail(settings, joined, cut, 0, no_frame_yet)
+  finished_frames_stop_first(settings, joined, cut, 0, no_frame_yet)
   joining.joining_resumes(settings, first, cut, kept, second, end)
   joining.joining_leaves_nothing_to_join(settings, joined[kept..] + second, end)
   reading_resumes(
@@ -190,6 +191,6 @@ pub proof fn two_buffers_are_as_one(
     joined_stretches(settings, joined[kept..] + second),
     end,
     0,
-    -1,
+    no_frame_yet,
   )
 }

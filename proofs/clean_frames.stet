@@ -2,6 +2,7 @@
 import ../lowline {
   Event, Settings, Stretch, are_fully_joined, are_separate, bit_of, bits_of, covers_frame, due_from,
   end_of, is_readable, is_unfinished, is_within_half_a_bit, offset_of, reaches, stop_bit_of,
+  stop_sample_of,
 }
 import ./sender { Timing, edge, is_within_two_percent, sent_bits }
 
@@ -211,16 +212,16 @@ pub proof fn nothing_is_joined(traffic: Traffic) {
   }
 }
 
-spec fn stop_sample_of(traffic: Traffic, n: Int) -> Int {
+spec fn sent_stop_sample(traffic: Traffic, n: Int) -> Int {
   require 0 <= n < traffic.sent.size
 
-  first_sample(traffic, n, 0) + offset_of(traffic.settings, stop_bit(traffic))
+  stop_sample_of(traffic.settings, first_sample(traffic, n, 0))
 }
 
 proof fn the_stop_sample_is_in_the_stop_bit(traffic: Traffic, n: Int) {
   require is_clean(traffic), 0 <= n < traffic.sent.size
-  claim first_sample(traffic, n, stop_bit(traffic)) <= stop_sample_of(traffic, n) < traffic.end
-  claim n + 1 == traffic.sent.size or stop_sample_of(traffic, n) < first_sample(traffic, n + 1, 0)
+  claim first_sample(traffic, n, stop_bit(traffic)) <= sent_stop_sample(traffic, n) < traffic.end
+  claim n + 1 == traffic.sent.size or sent_stop_sample(traffic, n) < first_sample(traffic, n + 1, 0)
 
   spec stop = stop_bit(traffic)
   sender.each_bit_is_read_while_it_lasts(
@@ -240,7 +241,7 @@ proof fn a_frame_is_read_as_sent(traffic: Traffic, n: Int) {
 
   claim bits_of(settings, traffic.stretches, start)
     == sent_bits(settings.frame, traffic.sent[n].value)
-  claim not is_unfinished(settings, traffic.stretches, traffic.end, stop_sample_of(traffic, n))
+  claim not is_unfinished(settings, traffic.stretches, traffic.end, sent_stop_sample(traffic, n))
 
   // The stop bit is read while it lasts, and is too long for the frame to wait on a spike.
   the_stop_sample_is_in_the_stop_bit(traffic, n)
@@ -284,7 +285,7 @@ proof fn the_next_stretch_is_in_turn(traffic: Traffic, n: Int, at: Int, stop_sam
   } else {
     n < traffic.sent.size
       and traffic.stretches[at].start == first_sample(traffic, n, 0)
-      and awaits(traffic, n + 1, at + 1, stop_sample_of(traffic, n))
+      and awaits(traffic, n + 1, at + 1, sent_stop_sample(traffic, n))
   }
 
   if n < traffic.sent.size {
@@ -321,7 +322,7 @@ pub proof fn the_rest_is_read_as_sent(traffic: Traffic, n: Int, at: Int, stop_sa
     } else {
       a_frame_is_read_as_sent(traffic, n)
       sender.sent_bits_are_good(traffic.settings.frame, traffic.sent[n].value)
-      the_rest_is_read_as_sent(traffic, n + 1, at + 1, stop_sample_of(traffic, n))
+      the_rest_is_read_as_sent(traffic, n + 1, at + 1, sent_stop_sample(traffic, n))
     }
   }
 }

@@ -1,7 +1,7 @@
 // Why a recording with no break in it has its stretches judged as if there were no rule on spikes.
 import ../lowline {
   Due, Event, Settings, Stretch, awaits_spike_between_non_glitches, bits_of, covers_frame, due_from,
-  end_of, is_readable, is_within_half_a_bit, kind_of, offset_of, preceded, stop_bit_of,
+  end_of, is_readable, is_within_half_a_bit, kind_of, preceded, stop_sample_of,
 }
 
 pub spec fn has_no_break(settings: Settings, runs: [Stretch]) -> Bool {
@@ -31,7 +31,7 @@ pub spec fn frames_due_from(
     return preceded(rest, [Event { start, kind: :false_start }])
   }
 
-  next_stop = start + offset_of(settings, stop_bit_of(settings.frame))
+  next_stop = stop_sample_of(settings, start)
   if next_stop >= end
       or awaits_spike_between_non_glitches(settings, runs, end, next_stop)
       or any run in runs { end_of(run) == end and run.start <= next_stop } {

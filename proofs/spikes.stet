@@ -2,7 +2,7 @@
 // stretches.
 import ../lowline {
   Event, Settings, Stretch, are_separate, bridging_leaves_nothing_to_join, covers_frame, due_from,
-  end_of, is_in_spike_between_non_glitches, is_low, is_readable, offset_of, stop_bit_of,
+  end_of, is_in_spike_between_non_glitches, is_low, is_readable, stop_sample_of,
   with_breaks_bridged,
 }
 
@@ -111,18 +111,17 @@ pub proof fn a_stop_bit_is_high(
   require is_readable(settings), 0 <= at <= joined.size
   decreases joined.size - at
 
-  spec stop_offset = offset_of(settings, stop_bit_of(settings.frame))
-
   claim every event in due_from(settings, joined, end, at, stop_sample).events {
     if event.kind is :good(_) | :parity_error(_) {
-      not is_low(settings, joined, event.start + stop_offset)
-        and not is_in_spike_between_non_glitches(settings, joined, event.start + stop_offset)
+      sample = stop_sample_of(settings, event.start)
+      not is_low(settings, joined, sample)
+        and not is_in_spike_between_non_glitches(settings, joined, sample)
     }
   }
 
   if at < joined.size {
     a_stop_bit_is_high(settings, joined, end, at + 1, stop_sample)
-    a_stop_bit_is_high(settings, joined, end, at + 1, joined[at].start + stop_offset)
+    a_stop_bit_is_high(settings, joined, end, at + 1, stop_sample_of(settings, joined[at].start))
   }
 }
 
