@@ -27,6 +27,13 @@ pub spec fn is_recording(stretches: [Stretch], end: Int) -> Bool {
   }
 }
 
+// Whether any of the stretches, even a glitch, has this sample.
+pub spec fn is_covered(stretches: [Stretch], sample: Int) -> Bool {
+  opaque
+
+  any i in 0..stretches.size { stretches[i].start <= sample < end_of(stretches[i]) }
+}
+
 // Whether the reason is the first that applies, and any numbers in it are right.
 pub spec fn is_first_fault(
   reason: Reason,

@@ -120,7 +120,7 @@ fn Receiver.join(self, port: Int, stretches: [Stretch], end: Samples) -> List<St
     if stretch.length == 0 { continue }
 
     // The rules join touching stretches before they bridge spikes, which comes to the same.
-    proof one_pass_is_enough(@settings, stretches[..position + 1], end)
+    proof joining.one_pass_is_enough(@settings, stretches[..position + 1], end)
     if joined.last() is some(last) and @reaches(last, stretch.start) {
       joined[joined.size - 1].length = stretch.end() - last.start
     } else {

@@ -9,6 +9,8 @@ must terminate
 
 part frames, frame_rules, proofs/reading
 
+import ./proofs/joining
+
 // A count of samples, or a sample's position in a recording.
 pub type Samples = Int where it >= 0
 

@@ -2,12 +2,12 @@
 // This file is only here for its proofs, so users can't import it.
 import ./lowline {
   DataBits, FrameShape, Rate, Refused, Samples, Settings, Stretch, classify, covers_frame, end_of,
-  is_first_fault, is_read_right, is_readable, is_recording, is_right, is_true_of, is_usable,
-  joined_stretches, no_frame_yet, read_frames, runs_are_separate, runs_of, stop_sample_of,
+  is_covered, is_first_fault, is_read_right, is_readable, is_recording, is_right, is_true_of,
+  is_usable, joined_stretches, no_frame_yet, read_frames, runs_of, stop_sample_of,
 }
 import ./proofs/breaks { break_of }
 import ./proofs/buffers
-import ./proofs/clean_frames { Sent, Traffic, is_as_sent, is_clean, is_covered }
+import ./proofs/clean_frames { Sent, Traffic, is_as_sent, is_clean }
 import ./proofs/joining { is_cut_into }
 import ./proofs/no_breaks { frames_due_from, has_no_break }
 import ./proofs/sender { Timing }
@@ -287,7 +287,7 @@ pub proof fn noisy_break_is_logged_once(
       }
   } by {
     spec joined = joined_stretches(settings, stretches)
-    runs_are_separate(stretches, end)
+    joining.runs_are_separate(stretches, end)
     spikes.a_noisy_break_is_one_stretch(settings, runs, end, first, last)
     spikes.events_begin_with_stretches(settings, joined, end, 0, no_frame_yet)
     spikes.breaks_never_overlap(settings, joined, end, 0, no_frame_yet)
@@ -317,7 +317,7 @@ pub proof fn whole_frame_of_low_line_is_shown(
   } by {
     spec runs = runs_of(stretches)
     spec joined = joined_stretches(settings, stretches)
-    runs_are_separate(stretches, end)
+    joining.runs_are_separate(stretches, end)
     joining.joining_leaves_nothing_to_join(settings, stretches, end)
     joining.low_samples_make_one_run(stretches, end, from, to)
     prove every i in 0..runs.size {
@@ -394,7 +394,7 @@ pub proof fn spike_is_never_a_stop_bit(
     }
   } by {
     spec joined = joined_stretches(settings, stretches)
-    runs_are_separate(stretches, end)
+    joining.runs_are_separate(stretches, end)
     spikes.a_stop_bit_is_high(settings, joined, end, 0, no_frame_yet)
     spikes.a_spike_is_read_as_low(settings, runs, end, at)
   }
@@ -415,7 +415,7 @@ pub proof fn spikes_only_change_how_bits_are_read(
     reading.events == frames_due_from(settings, runs, end, 0, no_frame_yet).events
       and reading.held_back == frames_due_from(settings, runs, end, 0, no_frame_yet).held_back
   } by {
-    runs_are_separate(stretches, end)
+    joining.runs_are_separate(stretches, end)
     joining.bridging_again_changes_nothing(settings, runs)
     no_breaks.only_frames_are_due(settings, runs, end, 0, no_frame_yet)
   }

@@ -1,8 +1,8 @@
 // Why clean frames come back as they were sent.
 import ../lowline {
   Event, Settings, Stretch, are_fully_joined, are_separate, bit_of, bits_of, covers_frame, due_from,
-  end_of, is_readable, is_unfinished, is_within_half_a_bit, offset_of, reaches, stop_bit_of,
-  stop_sample_of,
+  end_of, is_covered, is_readable, is_unfinished, is_within_half_a_bit, offset_of, reaches,
+  stop_bit_of, stop_sample_of,
 }
 import ./sender { Timing, edge, is_within_two_percent, sent_bits }
 
@@ -42,12 +42,6 @@ pub spec fn is_recorded(traffic: Traffic) -> Bool {
   are_separate(traffic.stretches, traffic.end) and every sample in 0..traffic.end {
     is_covered(traffic.stretches, sample) == is_sent_low(traffic, sample)
   }
-}
-
-pub spec fn is_covered(stretches: [Stretch], sample: Int) -> Bool {
-  opaque
-
-  any i in 0..stretches.size { stretches[i].start <= sample < end_of(stretches[i]) }
 }
 
 pub spec fn is_sent_low(traffic: Traffic, sample: Int) -> Bool {

@@ -1,10 +1,10 @@
 // Why a noisy break is logged once, and spikes never make a stop bit, or a break of shorter
 // stretches.
 import ../lowline {
-  Event, Settings, Stretch, are_separate, bridging_leaves_nothing_to_join, covers_frame, due_from,
-  end_of, is_in_spike_between_non_glitches, is_low, is_readable, stop_sample_of,
-  with_breaks_bridged,
+  Event, Settings, Stretch, are_separate, covers_frame, due_from, end_of,
+  is_in_spike_between_non_glitches, is_low, is_readable, stop_sample_of, with_breaks_bridged,
 }
+import ./joining
 
 // Whether the first of these runs of low samples lasts a whole frame, and only spikes part the
 // rest.
@@ -46,7 +46,7 @@ pub proof fn a_noisy_break_is_one_stretch(
   }
 
   spec fewer = runs[..runs.size - 1]
-  bridging_leaves_nothing_to_join(settings, fewer, end)
+  joining.bridging_leaves_nothing_to_join(settings, fewer, end)
   if first < fewer.size {
     a_noisy_break_is_one_stretch(settings, fewer, end, first, min(last, fewer.size - 1))
   }
