@@ -165,7 +165,7 @@ fn Receiver.scan(self, joined: [Stretch], end: Samples) -> Reading {
     } else if stretch.length <= @settings.half_bit() {
       events.push(Event { start, kind: :false_start })
     } else if stop_offset < undecided_from - start {
-      proof earlier_stretches_are_not_read(@settings, joined, at)
+      proof readings.earlier_stretches_are_not_read(@settings, joined, at)
       events.push(Event { start, kind: @decode_frame(joined[at..]) })
       next_frame_from = start + stop_offset + 1
     } else {

@@ -7,9 +7,11 @@ must be proved
 must not panic
 must terminate
 
-part frames, frame_rules, proofs/reading
+part frames, frame_rules
 
+// frames.stet cites a lemma from each of these.
 import ./proofs/joining
+import ./proofs/readings
 
 // A count of samples, or a sample's position in a recording.
 pub type Samples = Int where it >= 0

@@ -10,6 +10,7 @@ import ./proofs/buffers
 import ./proofs/clean_frames { Sent, Traffic, is_as_sent, is_clean }
 import ./proofs/joining { is_cut_into }
 import ./proofs/no_breaks { frames_due_from, has_no_break }
+import ./proofs/readings
 import ./proofs/sender { Timing }
 import ./proofs/spikes { is_noisy_break, logs_all_of, logs_any_of, spans }
 
@@ -223,7 +224,7 @@ pub proof fn events_are_in_order(settings: Settings, stretches: [Stretch], end: 
     every i in 1..reading.events.size { reading.events[i - 1].start < reading.events[i].start }
   } by {
     spec joined = joined_stretches(settings, stretches)
-    breaks.events_are_in_order(settings, joined, end, 0, no_frame_yet)
+    readings.events_are_in_order(settings, joined, end, 0, no_frame_yet)
   }
 }
 
@@ -252,7 +253,7 @@ pub proof fn breaks_are_those_of_classify(
         }
       }
   } by {
-    breaks.held_back_is_a_tail(settings, joined, end, 0, no_frame_yet)
+    readings.held_back_is_a_tail(settings, joined, end, 0, no_frame_yet)
     breaks.breaks_are_due(settings, joined, end, 0, no_frame_yet)
   }
 }
@@ -289,9 +290,9 @@ pub proof fn noisy_break_is_logged_once(
     spec joined = joined_stretches(settings, stretches)
     joining.runs_are_separate(stretches, end)
     spikes.a_noisy_break_is_one_stretch(settings, runs, end, first, last)
-    spikes.events_begin_with_stretches(settings, joined, end, 0, no_frame_yet)
-    spikes.breaks_never_overlap(settings, joined, end, 0, no_frame_yet)
-    breaks.held_back_is_a_tail(settings, joined, end, 0, no_frame_yet)
+    readings.events_begin_with_stretches(settings, joined, end, 0, no_frame_yet)
+    breaks.breaks_never_overlap(settings, joined, end, 0, no_frame_yet)
+    readings.held_back_is_a_tail(settings, joined, end, 0, no_frame_yet)
     breaks.breaks_are_due(settings, joined, end, 0, no_frame_yet)
   }
 }
@@ -330,7 +331,7 @@ pub proof fn whole_frame_of_low_line_is_shown(
       spikes.a_noisy_break_is_one_stretch(settings, runs, end, i, i)
     }
 
-    breaks.held_back_is_a_tail(settings, joined, end, 0, no_frame_yet)
+    readings.held_back_is_a_tail(settings, joined, end, 0, no_frame_yet)
     breaks.breaks_are_due(settings, joined, end, 0, no_frame_yet)
     breaks.nothing_is_held_back_after_a_break(settings, joined, end, 0, no_frame_yet)
   }
@@ -348,7 +349,7 @@ pub proof fn open_break_is_the_held_back_break(
       == (reading.held_back.has(stretch) and covers_frame(settings, stretch.length))
   } by {
     spec joined = joined_stretches(settings, stretches)
-    breaks.held_back_is_a_tail(settings, joined, end, 0, no_frame_yet)
+    readings.held_back_is_a_tail(settings, joined, end, 0, no_frame_yet)
     breaks.nothing_is_held_back_after_a_break(settings, joined, end, 0, no_frame_yet)
   }
 }
@@ -438,7 +439,7 @@ pub proof fn stretches_of_length_0_never_matter(
   } by {
     joining.joining_leaves_out_length_0(stretches, end)
     spec joined = joined_stretches(settings, stretches)
-    breaks.held_back_is_a_tail(settings, joined, end, 0, no_frame_yet)
+    readings.held_back_is_a_tail(settings, joined, end, 0, no_frame_yet)
   }
 }
 

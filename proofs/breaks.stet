@@ -1,38 +1,12 @@
-// Why the events are in order, and the break events are the joined stretches that are breaks.
+// Why the break events are the joined stretches that are breaks, and only one break can be open.
 import ../lowline {
   Event, Settings, Stretch, are_fully_joined, are_separate, covers_frame, due_from, end_of,
   is_readable, stop_sample_of,
 }
+import ./readings
 
-pub proof fn events_are_in_order(
-  settings: Settings,
-  joined: [Stretch],
-  end: Int,
-  at: Int,
-  stop_sample: Int,
-) {
-  require is_readable(settings), are_separate(joined, end), 0 <= at <= joined.size
-  decreases joined.size - at
-
-  spec events = due_from(settings, joined, end, at, stop_sample).events
-
-  claim every event in events { at < joined.size and event.start >= joined[at].start }
-  claim every i in 1..events.size { events[i - 1].start < events[i].start }
-}
-
-pub proof fn held_back_is_a_tail(
-  settings: Settings,
-  joined: [Stretch],
-  end: Int,
-  at: Int,
-  stop_sample: Int,
-) {
-  require is_readable(settings), 0 <= at <= joined.size
-  decreases joined.size - at
-
-  spec held_back = due_from(settings, joined, end, at, stop_sample).held_back
-
-  claim held_back.size <= joined.size - at and held_back == joined[joined.size - held_back.size..]
+pub spec fn break_of(stretch: Stretch) -> Event {
+  Event { start: stretch.start, kind: :break(stretch.length) }
 }
 
 pub proof fn breaks_are_due(
@@ -62,8 +36,30 @@ pub proof fn breaks_are_due(
   }
 }
 
-pub spec fn break_of(stretch: Stretch) -> Event {
-  Event { start: stretch.start, kind: :break(stretch.length) }
+pub proof fn breaks_never_overlap(
+  settings: Settings,
+  joined: [Stretch],
+  end: Int,
+  at: Int,
+  stop_sample: Int,
+) {
+  require is_readable(settings), are_separate(joined, end), 0 <= at <= joined.size
+  decreases joined.size - at
+
+  spec events = due_from(settings, joined, end, at, stop_sample).events
+
+  claim every j in 0..events.size {
+    every i in 0..j {
+      if events[i].kind is :break(length) { events[i].start + length < events[j].start }
+    }
+  }
+
+  if at < joined.size {
+    spec next_stop = stop_sample_of(settings, joined[at].start)
+    readings.events_are_in_order(settings, joined, end, at + 1, stop_sample)
+    breaks_never_overlap(settings, joined, end, at + 1, stop_sample)
+    breaks_never_overlap(settings, joined, end, at + 1, next_stop)
+  }
 }
 
 // Of the stretches that are held back, only the last can be a break.

@@ -4,8 +4,8 @@ import ../lowline {
   due_from, end_of, is_readable, is_recording, is_unfinished, is_within_half_a_bit,
   joined_stretches, no_frame_yet, offset_of, preceded, reaches, stop_bit_of, stop_sample_of,
 }
-import ./breaks
 import ./joining
+import ./readings
 
 // The stretches that are done with make no difference to the rest, and nor does a finished frame.
 proof fn the_past_is_forgotten(
@@ -137,7 +137,7 @@ proof fn reading_resumes(
     if at < joined.size {
       finished_frames_stop_first(settings, joined, cut, at + 1, stop_sample)
       spec next_stop = stop_sample_of(settings, joined[at].start)
-      breaks.held_back_is_a_tail(settings, joined, cut, at + 1, next_stop)
+      readings.held_back_is_a_tail(settings, joined, cut, at + 1, next_stop)
     }
   } else if opens_a_frame(settings, joined[at], stop_sample) {
     spec next_stop = stop_sample_of(settings, joined[at].start)
@@ -179,7 +179,7 @@ pub proof fn two_buffers_are_as_one(
   spec joined = joined_stretches(settings, first)
   spec kept = joined.size - due.held_back.size
   joining.joining_leaves_nothing_to_join(settings, first, cut)
-  breaks.held_back_is_a_tail(settings, joined, cut, 0, no_frame_yet)
+  readings.held_back_is_a_tail(settings, joined, cut, 0, no_frame_yet)
   finished_frames_stop_first(settings, joined, cut, 0, no_frame_yet)
   joining.joining_resumes(settings, first, cut, kept, second, end)
   joining.joining_leaves_nothing_to_join(settings, joined[kept..] + second, end)

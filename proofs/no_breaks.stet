@@ -1,4 +1,5 @@
-// Why a recording with no break in it has its stretches judged as if there were no rule on spikes.
+// Why, in a recording with no break in it, spikes only change how a frame's bits are read, and how
+// long it waits for its stop bit.
 import ../lowline {
   Due, Event, Settings, Stretch, awaits_spike_between_non_glitches, bits_of, covers_frame, due_from,
   end_of, is_readable, is_within_half_a_bit, kind_of, preceded, stop_sample_of,

@@ -67,40 +67,6 @@ pub proof fn a_break_begins_with_a_whole_frame(settings: Settings, runs: [Stretc
   }
 }
 
-pub proof fn events_begin_with_stretches(
-  settings: Settings,
-  joined: [Stretch],
-  end: Int,
-  at: Int,
-  stop_sample: Int,
-) {
-  require is_readable(settings), 0 <= at <= joined.size
-  decreases joined.size - at
-  claim every event in due_from(settings, joined, end, at, stop_sample).events {
-    any i in at..joined.size { event.start == joined[i].start }
-  }
-}
-
-pub proof fn breaks_never_overlap(
-  settings: Settings,
-  joined: [Stretch],
-  end: Int,
-  at: Int,
-  stop_sample: Int,
-) {
-  require is_readable(settings), are_separate(joined, end), 0 <= at <= joined.size
-  decreases joined.size - at
-
-  spec events = due_from(settings, joined, end, at, stop_sample).events
-
-  claim every event in events { at < joined.size and event.start >= joined[at].start }
-  claim every j in 0..events.size {
-    every i in 0..j {
-      if events[i].kind is :break(length) { events[i].start + length < events[j].start }
-    }
-  }
-}
-
 pub proof fn a_stop_bit_is_high(
   settings: Settings,
   joined: [Stretch],
