@@ -98,7 +98,7 @@ pub proof fn refusal_names_the_fault(
 
 data LookupFailed { code: Int }
 
-// A lookup can fail with a type of its own, or with the one that classify fails with.
+// A lookup can fail with a type of its own, or with the one that the package fails with.
 pub type Failure = own(Int) | refused(Refused)
 
 fn answer_of(_asked: Int, found: Settings?, failure: Failure?) -> Settings? {
@@ -109,18 +109,32 @@ fn answer_of(_asked: Int, found: Settings?, failure: Failure?) -> Settings? {
   }
 }
 
-// The caller can catch any failure of the lookup, and gets it unchanged, so a lookup that's broken
-// is never taken for a port with no settings. A claim can't match a failure that's passed on, so
-// this function makes the call, and returns what it catches.
-pub fn lookup_failure_is_passed_on(
+pub type Call = classify | read_frames(Samples)  // read_frames also takes the recording's end.
+
+// Either call asks the lookup once, and only about the named port, whatever it answers or fails
+// with. So its answer can't change partway through, and its failure can't be hidden by a second
+// try. The caller gets any such failure unchanged, so a lookup that's broken is never taken for a
+// port with no settings. A claim can't match a failure that's passed on, so this function makes the
+// call, and returns what it catches.
+pub fn lookup_is_asked_once_and_its_failure_passed_on(
+  call: Call,
   port: Int,
   stretches: [Stretch],
   found: Settings?,
   failure: Failure?,
 ) -> Failure? {
+  claim answer_of.calls.size == 1
+  claim before answer_of(asked, _, _) { asked == port }
   claim if failure is none { result is not some(:own(_)) } else { result == failure }
 
-  _ = classify(port, stretches, asked => answer_of(asked, found, failure)) catch caught {
+  {
+    match call {
+      :classify => _ = classify(port, stretches, asked => answer_of(asked, found, failure))
+      :read_frames(end) => {
+        _ = read_frames(port, stretches, end, asked => answer_of(asked, found, failure))
+      }
+    }
+  } catch caught {
     return match caught {
       LookupFailed { code } => :own(code)
       Refused(refusal) => :refused(refusal)
@@ -128,15 +142,6 @@ pub fn lookup_failure_is_passed_on(
   }
 
   none
-}
-
-// The lookup is asked once, and only about the named port, whatever it answers or fails with. So
-// its answer can't change partway through a call, and its failure can't be hidden by a second try.
-pub fn lookup_is_asked_once(port: Int, stretches: [Stretch], found: Settings?, failure: Failure?) {
-  claim answer_of.calls.size == 1
-  claim before answer_of(asked, _, _) { asked == port }
-
-  _ = classify(port, stretches, asked => answer_of(asked, found, failure)) catch _ {}
 }
 
 // The ranges that README.md promises. The numbers are written out here, since every other claim
@@ -194,28 +199,6 @@ pub proof fn other_ports_never_matter_to_a_reading(
         refusal.reason is :unknown_port
       }
   }
-}
-
-// It asks the lookup once, about the named port, and the caller gets any failure unchanged.
-pub fn lookup_is_used_as_by_classify(
-  port: Int,
-  stretches: [Stretch],
-  end: Samples,
-  found: Settings?,
-  failure: Failure?,
-) -> Failure? {
-  claim answer_of.calls.size == 1
-  claim before answer_of(asked, _, _) { asked == port }
-  claim if failure is none { result is not some(:own(_)) } else { result == failure }
-
-  _ = read_frames(port, stretches, end, asked => answer_of(asked, found, failure)) catch caught {
-    return match caught {
-      LookupFailed { code } => :own(code)
-      Refused(refusal) => :refused(refusal)
-    }
-  }
-
-  none
 }
 
 // No two events are out of order, or have the same start.
