@@ -8,7 +8,7 @@ part of lowline
 
 // Whether frames can be read with these settings.
 pub spec fn is_readable(settings: Settings) -> Bool {
-  is_usable(settings)
+  has_usable_thresholds(settings)
     and settings.frame.data_bits <= 9
     and settings.sample_rate >= 4 * settings.baud_rate
     and is_within_half_a_bit(settings, settings.glitch_limit)
@@ -41,7 +41,7 @@ pub spec fn is_first_fault(
   stretches: [Stretch],
   end: Int,
 ) -> Bool {
-  if not is_usable(settings) { return is_true_of(reason, settings) }
+  if not has_usable_thresholds(settings) { return is_why_classify_refuses(reason, settings) }
   if settings.frame.data_bits > 9 { return reason is :too_many_data_bits }
   if settings.sample_rate < 4 * settings.baud_rate { return reason is :too_few_samples_a_bit }
   if not is_within_half_a_bit(settings, settings.glitch_limit) {

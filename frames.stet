@@ -24,7 +24,8 @@ pub type EventKind =
   | false_start
 
 // Reads the stretches as frames, breaks and false starts, and holds back what the end may have cut.
-// The end is the first sample that's not yet recorded. The lookup is used as classify uses it.
+// The end is the first sample that's not yet recorded. The lookup is asked for the port's settings,
+// once, and returns none for a port that it doesn't know. If it fails, its failure is passed on.
 pub fn read_frames<E>(
   port: Int,
   stretches: [Stretch],

@@ -1,5 +1,8 @@
 // Tells a deliberate break on a serial line from a corrupted byte or a noise spike, by how long the
 // line sat low, or by reading the line as frames.
+//
+// This file has what the two calls share. read_frames is in frames.stet, and classify is in
+// classify.stet. The rules that their claims are written in are in the files named *_rules.stet.
 
 pub module
 
@@ -7,7 +10,7 @@ must be proved
 must not panic
 must terminate
 
-part frames, frame_rules
+part threshold_rules, frames, frame_rules, classify, classify_rules
 
 // frames.stet cites a lemma from each of these.
 import ./proofs/joining
@@ -36,12 +39,8 @@ pub data Settings {
 // A stretch in which the line sat low.
 pub data Stretch { start: Samples, length: Samples }
 
+// What a stretch is, by its length alone.
 pub type Verdict = glitch | framing_error | break
-
-pub data Report {
-  frame_time: Samples,      // The shortest stretch that's a break.
-  verdicts: List<Verdict>,  // One for each stretch, in the order that they were given.
-}
 
 pub data Refused { port: Int, reason: Reason }
 
@@ -77,41 +76,10 @@ Refused is Shown {
   }
 }
 
-// Asks the lookup for the port's settings, once, and judges every stretch by them. The lookup
-// returns none for a port that it doesn't know. If it fails, its failure is passed on.
-// Its type names Refused, or a caller couldn't catch that when the lookup may fail with it too.
-pub fn classify<E>(
-  port: Int,
-  stretches: [Stretch],
-  lookup: readonly fn(Int) -> Settings? fails Refused | E,
-) -> Report fails Refused | E {
-  claim ask.calls.size == 1
-  claim before ask(asked, _) { asked == port }
-  claim succeeds == any ask(_, _) returned some(settings) { is_usable(settings) }
-  claim if succeeds {
-    any ask(_, _) returned some(settings) { is_right(result, stretches, settings) }
-  }
-
-  settings = ask(port, lookup) else fail Refused { port, reason: :unknown_port }
-  classify_with(port, stretches, settings)
-}
-
 // A claim can't name the calls of a function parameter, so the lookup is only called through this.
 fn ask<E>(port: Int, lookup: readonly fn(Int) -> Settings? fails Refused | E) -> Settings?
     fails Refused | E {
   lookup(port)
-}
-
-fn classify_with(port: Int, stretches: [Stretch], settings: Settings) -> Report fails Refused {
-  claim succeeds == is_usable(settings)
-  claim if succeeds { is_right(result, stretches, settings) }
-  claim if fails Refused(refusal) {
-    refusal.port == port and is_true_of(refusal.reason, settings)
-  }
-
-  thresholds = thresholds_of(port, settings)
-  verdicts = stretches.map(stretch => thresholds.verdict(stretch.length))
-  Report { frame_time: thresholds.frame_time, verdicts }
 }
 
 fn thresholds_of(port: Int, settings: Settings) -> Thresholds fails Refused {
@@ -162,55 +130,4 @@ fn Settings.frame_time(self) -> Samples? {
   dividend = try @frame.half_bits().checked_mul(@sample_rate)
   divisor = 2 * i128(@baud_rate)
   Samples.of((dividend - 1) / divisor + 1)
-}
-
-// The claims are written in terms of the definitions below. They use exact arithmetic and call none
-// of the code above, so that one slip can't change both.
-
-// Whether this many samples last at least as long as all the bits of a frame. That's
-// length / sample_rate >= bits / baud_rate, multiplied out so that nothing is rounded.
-pub spec fn covers_frame(settings: Settings, length: Int) -> Bool {
-  frame = settings.frame
-  parity_bits = if frame.parity is :even | :odd | :mark | :space { 1 } else { 0 }
-  stop_tenths = match frame.stop_bits {
-    :one => 10
-    :one_and_a_half => 15
-    :two => 20
-  }
-
-  frame_tenths = 10 * (1 + frame.data_bits + parity_bits) + stop_tenths
-  10 * length * settings.baud_rate >= frame_tenths * settings.sample_rate
-}
-
-// Whether a frame is longer than any glitch, and some stretch is long enough to cover it.
-pub spec fn is_usable(settings: Settings) -> Bool {
-  not covers_frame(settings, settings.glitch_limit) and covers_frame(settings, Int.max_value())
-}
-
-// Whether the report has the least frame time that covers a frame, and each stretch's due verdict.
-pub spec fn is_right(report: Report, stretches: [Stretch], settings: Settings) -> Bool {
-  covers_frame(settings, report.frame_time)
-    and not covers_frame(settings, report.frame_time - 1)
-    and report.verdicts.size == stretches.size
-    and every i, stretch in stretches {
-      (report.verdicts[i] is :break) == covers_frame(settings, stretch.length)
-        and (report.verdicts[i] is :glitch) == (stretch.length <= settings.glitch_limit)
-    }
-}
-
-// Whether the reason is what's wrong with these settings for classify, and any numbers in it are
-// theirs.
-pub spec fn is_true_of(reason: Reason, settings: Settings) -> Bool {
-  match reason {
-    :unknown_port => false
-    :frame_time_too_long => not covers_frame(settings, Int.max_value())
-    :glitch_limit_too_high(Thresholds { glitch_limit, frame_time }) => {
-      glitch_limit == settings.glitch_limit
-        and glitch_limit >= frame_time
-        and covers_frame(settings, frame_time)
-        and not covers_frame(settings, frame_time - 1)
-    }
-    :too_many_data_bits | :too_few_samples_a_bit | :glitch_limit_over_half_a_bit => false
-    :misplaced_stretch(_) => false
-  }
 }

@@ -1,7 +1,8 @@
 // What both calls promise about the lookup, and about the settings that it returns.
 import ../lowline {
-  Refused, Samples, Settings, Stretch, classify, is_first_fault, is_read_right, is_readable,
-  is_recording, is_right, is_true_of, is_usable, joined_stretches, read_frames,
+  Refused, Samples, Settings, Stretch, classify, has_usable_thresholds, is_classified_right,
+  is_first_fault, is_read_right, is_readable, is_recording, is_why_classify_refuses,
+  joined_stretches, read_frames,
 }
 
 // The claims on the two calls can't see what the lookup itself is asked. So the next three proofs
@@ -18,9 +19,11 @@ pub proof fn other_ports_never_matter(
   others: Settings?,
 ) {
   claim if classify(port, stretches, n => rack(n, port, own, others)) returns report {
-    own is some(settings) and is_usable(settings) and is_right(report, stretches, settings)
+    own is some(settings)
+      and has_usable_thresholds(settings)
+      and is_classified_right(report, stretches, settings)
   } else {
-    not (own is some(settings) and is_usable(settings))
+    not (own is some(settings) and has_usable_thresholds(settings))
   }
 }
 
@@ -34,12 +37,12 @@ pub proof fn refusal_names_the_fault(
   claim if classify(port, stretches, n => rack(n, port, own, others)) fails Refused(refusal) {
     refusal.port == port
       and if own is some(settings) {
-        is_true_of(refusal.reason, settings)
+        is_why_classify_refuses(refusal.reason, settings)
       } else {
         refusal.reason is :unknown_port
       }
   } else {
-    own is some(settings) and is_usable(settings)
+    own is some(settings) and has_usable_thresholds(settings)
   }
 }
 
