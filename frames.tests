@@ -40,13 +40,14 @@ fn with_data_bits(settings: Settings, data_bits: DataBits) -> Settings {
   Settings { ..settings, frame: FrameShape { ..settings.frame, data_bits } }
 }
 
-const too_slow = Settings { ..ten_x, sample_rate: 399_999, glitch_limit: 2 }
+// It has just under four samples a bit.
+const undersampled = Settings { ..ten_x, sample_rate: 399_999, glitch_limit: 2 }
 
 test "a port needs at most 9 data bits, four samples a bit and a glitch limit of half a bit" {
   expect reason_for(with_data_bits(ten_x, 9)) is none
   expect reason_for(with_data_bits(ten_x, 10)) == :too_many_data_bits
-  expect reason_for(Settings { ..too_slow, sample_rate: 400_000 }) is none
-  expect reason_for(too_slow) == :too_few_samples_a_bit
+  expect reason_for(Settings { ..undersampled, sample_rate: 400_000 }) is none
+  expect reason_for(undersampled) == :too_few_samples_a_bit
   expect reason_for(Settings { ..ten_x, glitch_limit: 5 }) is none
   expect reason_for(Settings { ..ten_x, glitch_limit: 6 }) == :glitch_limit_over_half_a_bit
 }
@@ -55,18 +56,18 @@ test "a port with several faults is refused for the first, and classify's come b
   expect reason_for(with_data_bits(settings_of(Int.max_value(), 9), 10)) == :frame_time_too_long
   expect reason_for(Settings { ..ten_x, glitch_limit: 100 })
     == :glitch_limit_too_high(Thresholds { glitch_limit: 100, frame_time: 100 })
-  expect reason_for(with_data_bits(Settings { ..each(ten_x, too_slow), glitch_limit: 6 }, 10))
+  expect reason_for(with_data_bits(Settings { ..each(ten_x, undersampled), glitch_limit: 6 }, 10))
     == :too_many_data_bits
-  expect reason_for(Settings { ..too_slow, glitch_limit: 6 }) == :too_few_samples_a_bit
+  expect reason_for(Settings { ..undersampled, glitch_limit: 6 }) == :too_few_samples_a_bit
 }
 
-test "classify still accepts what's only unfit for reading frames" {
+test "classify accepts ports and stretches that are only unfit for reading frames" {
   wide_limit = Settings { ..ten_x, glitch_limit: 6 }
-  settings = each(too_slow, wide_limit, with_data_bits(wide_limit, 10))
+  settings = each(undersampled, wide_limit, with_data_bits(wide_limit, 10))
   expect classify(1, lows([(0, 10), (9, 10), (995, 6)]), _ => settings) succeeds
 }
 
-test "each new refusal names the port and says what's wrong" {
+test "each refusal that only read_frames gives names the port and says what's wrong" {
   expect message_of(:too_many_data_bits) == "port 4 has more than 9 data bits"
   expect message_of(:too_few_samples_a_bit) == "port 4 has fewer than 4 samples a bit"
   expect message_of(:glitch_limit_over_half_a_bit)
@@ -189,7 +190,7 @@ test "a break takes in pieces of any length, and a glitch takes in none" {
   expect events_of([(0, 100), (104, 2), (107, 20)]) == [(0, :break(100)), (107, :good(254))]
 }
 
-test "shorter stretches don't add up to a break, or join one that follows" {
+test "stretches shorter than a frame don't add up to a break, or join one that follows" {
   expect events_of([(0, 99), (100, 99)]) == [(0, :framing_error(0)), (100, :framing_error(0))]
   expect events_of([(0, 50), (51, 200), (252, 30)]) == [(0, :framing_error(0)), (51, :break(231))]
 }
@@ -203,7 +204,7 @@ test "a byte after a noisy break is good" {
     == [(0, :break(152)), (162, :good(72))]
 }
 
-test "a refusal counts a noisy break's pieces, and classify still judges each alone" {
+test "a refusal counts a noisy break's pieces, and classify judges each alone" {
   expect reading_of([(0, 100), (101, 10), (110, 5)]) fails Refused {
     port: 1,
     reason: :misplaced_stretch(2),
@@ -227,7 +228,7 @@ test "a data bit that's read in a spike is low" {
   expect events_of_h([(100, 35), (136, 4)]) == [(100, :good(72))]
 }
 
-test "but not one in longer high line, or in a spike that's next to a glitch" {
+test "a data bit is high in high line that outlasts a spike, or in a spike next to a glitch" {
   expect events_of_h([(100, 15), (116, 24)], Settings { ..ten_x, glitch_limit: 0 })
     == [(100, :good(73))]
   expect events_of_h([(100, 14), (118, 22)]) == [(100, :good(73))]
@@ -251,7 +252,7 @@ test "a spike is no stop bit" {
   expect events_of([(0, 95), (99, 95)]) == [(0, :good(0)), (99, :good(0))]
 }
 
-test "so of ten stretches that are one sample apart, only the last is a good zero" {
+test "of ten stretches that are one sample apart, only the last is a good zero" {
   expect events_of(List.filled_by(10, n => (96 * n, 95))).map(((_, kind)) => kind)
     == List.filled(9, EventKind.framing_error(0)) + [:good(0)]
 }
@@ -292,29 +293,30 @@ test "a frame that the end cuts is held back, and read with the next buffer" {
   expect events_of([(200, 10), (220, 10), (230, 10), (250, 10), (280, 10)]) == [(200, :good(105))]
 }
 
-test "so is a frame whose last stretch is cut at the end" {
+test "a frame whose last stretch is cut at the end is held back, and read with the next buffer" {
   expect is_all_held_back([(0, 10), (50, 50)], 100)
   expect events_of([(0, 10), (50, 50), (100, 10)]) == [(0, :framing_error(15))]
 }
 
-test "so is a break" {
+test "a break that the end cuts is held back, and read with the next buffer" {
   expect is_all_held_back([(0, 60)], 60)
   expect events_of([(0, 60), (60, 60)]) == [(0, :break(120))]
   expect is_all_held_back([(0, 500)], 500, Stretch { start: 0, length: 500 })
 }
 
-test "a break is held back until the line has been high for longer than the glitch limit" {
+test "a break is held back and open until the line has been high for longer than the glitch limit" {
+  expect is_all_held_back([(0, 99)], 99)  // It isn't open until it covers a frame.
   expect is_all_held_back([(0, 100)], each(100..=103), Stretch { start: 0, length: 100 })
   expect events_of([(0, 100)], 104) == [(0, :break(100))]
   expect events_of([(0, 100)], 101, Settings { ..ten_x, glitch_limit: 0 }) == [(0, :break(100))]
 }
 
-test "so a break that's cut in a spike is logged once, and is held back as one stretch" {
+test "a break that's cut in a spike is logged once, and is held back as one stretch" {
   expect reading_of([(0, 100), (102, 2)], 107).held_back == lows([(0, 104)])
   expect events_of([(0, 104), (107, 100)]) == [(0, :break(207))]
 }
 
-test "a frame that such a break begins in waits with it, and an earlier frame doesn't" {
+test "a frame that a held-back break begins in waits with it, and an earlier frame doesn't" {
   expect is_all_held_back([(0, 10), (95, 100)], 198, Stretch { start: 95, length: 100 })
   expect events_of([(0, 10), (95, 100)], 199) == [(0, :framing_error(255)), (95, :break(100))]
   expect reading_of([(0, 10), (96, 100)], 199) == Reading {
@@ -338,19 +340,13 @@ test "a line that stays low is an open break, and gives its one event once it's 
     == [(0, :framing_error(15)), (50, :break(1_000_000))]
 }
 
-test "a break is open from when it covers a frame until it's over" {
-  expect is_all_held_back([(0, 99)], 99)
-  expect is_all_held_back([(0, 100)], each(100, 103), Stretch { start: 0, length: 100 })
-  expect events_of([(0, 100)], 104) == [(0, :break(100))]
-}
-
 test "an open break has its joined length" {
   so_far = Stretch { start: 0, length: 150 }
   expect reading_of([(0, 100), (102, 48)], 150)
     == Reading { frame_time: 100, events: [], held_back: [so_far], open_break: so_far }
 }
 
-test "a shorter stretch doesn't wait like that" {
+test "a framing error or a false start isn't held back for a spike, as a break is" {
   expect events_of([(0, 99)], 100) == [(0, :framing_error(0))]
   expect events_of([(0, 5)], 6) == [(0, :false_start)]
 }
@@ -374,13 +370,13 @@ test "a stretch of length 0 doesn't join two breaks, or lengthen one" {
   expect events_of([(0, 100), (103, 0)]) == [(0, :break(100))]
 }
 
-test "nor is it held back, or taken for a glitch next to a spike" {
+test "a stretch of length 0 isn't held back, or taken for a glitch next to a spike" {
   expect events_of([(1000, 0)]) == []
   expect events_of_h([(100, 15), (115, 0), (116, 24)]) == [(100, :good(72))]
   expect events_of_h([(100, 14), (115, 0), (117, 23)]) == [(100, :good(72))]
 }
 
-test "it's still refused if it's out of place, counts in a position, and is a glitch to classify" {
+test "a stretch of length 0 can be misplaced, counts in a position, and is a glitch to classify" {
   expect reading_of([(0, 10), (5, 0)]) fails Refused { port: 1, reason: :misplaced_stretch(1) }
   expect reading_of([(0, 0), (0, 10), (9, 10)]) fails Refused {
     port: 1,
@@ -412,14 +408,14 @@ test "the largest rates are read exactly" {
 }
 
 test "with no stretches, the reading still has the frame time" {
-  expect reading_of([], each(0, 1000), Settings { ..too_slow, sample_rate: 400_000 })
+  expect reading_of([], each(0, 1000), Settings { ..undersampled, sample_rate: 400_000 })
     == Reading { frame_time: 40, events: [], held_back: [] }
 }
 
 test "a port is refused before its stretches are" {
   overlap = lows([(0, 10), (9, 10)])
   expect read_frames(4, overlap, 1000, rack) fails Refused { port: 4, reason: :unknown_port }
-  expect read_frames(4, overlap, 1000, _ => too_slow) fails Refused {
+  expect read_frames(4, overlap, 1000, _ => undersampled) fails Refused {
     port: 4,
     reason: :too_few_samples_a_bit,
   }
@@ -718,7 +714,7 @@ test "frames from a sender within 2% of the baud rate come back as they were sen
   for percent in 98..=102 { expect_read_as_sent(values, port.settings(), percent, phase) }
 }
 
-test "so do the longest frames at the fewest samples a bit, wherever the samples fall" {
+test "the longest frames come back as sent at the fewest samples a bit, wherever the samples fall" {
   frame = FrameShape { data_bits: 9, parity: each(:even, :space), stop_bits: :one }
   percent = each(98, 102)
   for sample_rate in 400..=440 {
@@ -783,7 +779,7 @@ test "a stretch that's handed over only once it has ended is misread, and isn't 
 }
 
 // README.md warns of this.
-test "a spike early in a start bit can still spoil a byte" {
+test "a spike early in a start bit can spoil a byte" {
   expect events_of_h([(100, 4), (105, 35)]) == [(100, :false_start), (105, :good(164))]
 }
 
