@@ -1,5 +1,10 @@
-// Ten samples a bit, so the frame time is 100 and a frame's stop sample is its start plus 95.
-const ten_x = Settings { ..settings_of(1_000_000, 100_000), glitch_limit: 3 }
+import ./tests/support/generators { Noise, SmallPort, Span, stretches_in }
+import ./tests/support/model { counted_frame_time, model_joined, model_reading }
+import ./tests/support/ports {
+  Unreadable, broken_lookup, console, eight_n_one, rack, settings_of, seven_bits, ten_x,
+  trying_lookup, undersampled, with_data_bits,
+}
+import ./tests/support/sender { Phase, recording_of }
 
 fn lows(pairs: [(Samples, Samples)]) -> List<Stretch> {
   pairs.map(((start, length)) => Stretch { start, length })
@@ -35,13 +40,6 @@ fn reason_for(settings: Settings) -> Reason? {
 
   none
 }
-
-fn with_data_bits(settings: Settings, data_bits: DataBits) -> Settings {
-  Settings { ..settings, frame: FrameShape { ..settings.frame, data_bits } }
-}
-
-// It has just under four samples a bit.
-const undersampled = Settings { ..ten_x, sample_rate: 399_999, glitch_limit: 2 }
 
 test "a port needs at most 9 data bits, four samples a bit and a glitch limit of half a bit" {
   expect reason_for(with_data_bits(ten_x, 9)) is none
@@ -89,11 +87,6 @@ test "a frame's data bits come lowest first, and low is 0" {
 test "a glitch counts as high line, even on a sample that's read" {
   expect frame_of([(0, 10), (14, 3)]) == :good(255)
   expect frame_of([(0, 10), (14, 4)]) == :good(254)
-}
-
-// Its frame time is 87, and a frame's stop sample is its start plus 82.
-fn seven_bits(parity: Parity) -> Settings {
-  Settings { ..console, frame: FrameShape { data_bits: 7, parity, stop_bits: :one } }
 }
 
 test "the parity bit is judged by the port's parity" {
@@ -432,170 +425,6 @@ test "the caller of read_frames can catch any failure of the lookup" {
   var refused_ports = List<Int>()
   _ = read_frames(1, [], 0, trying_lookup) catch refusal { refused_ports.push(refusal.port) }
   expect refused_ports == [3]
-}
-
-// Any shape of frame, at 4 to 8 samples a bit, with any glitch limit that's accepted.
-data SmallPort {
-  data_bits: UsualDataBits,
-  parity: Parity,
-  stop_bits: StopBits,
-  baud_rate: Small,
-  extra_rate: u8,
-  glitch_limit: u8,
-}
-
-fn SmallPort.settings(self) -> Settings {
-  sample_rate = 4 * @baud_rate + Int(@extra_rate) % (4 * @baud_rate + 1)
-  Settings {
-    sample_rate,
-    baud_rate: @baud_rate,
-    frame: FrameShape { data_bits: @data_bits, parity: @parity, stop_bits: @stop_bits },
-    glitch_limit: Int(@glitch_limit) % (sample_rate / (2 * @baud_rate) + 1),
-  }
-}
-
-// A short span can be nothing or about a bit, and a long one can be a whole frame.
-type ShortSpan = Int where 0 <= it <= 9
-type LongSpan = Int where 0 <= it <= 110
-type Span = short(ShortSpan) | long(LongSpan)
-
-fn Span.samples(self) -> Samples {
-  match self {
-    :short(samples) => samples
-    :long(samples) => samples
-  }
-}
-
-// The time that the line is high and then low, for each stretch.
-type Noise = List<(Span, Span)> where it.size <= 12
-
-// Returns the stretches, and where the last one ends.
-fn stretches_in(noise: Noise) -> (List<Stretch>, Samples) {
-  var stretches = List<Stretch>(), sample = 0
-  for (high, low) in noise {
-    stretches.push(Stretch { start: sample + high.samples(), length: low.samples() })
-    sample += high.samples() + low.samples()
-  }
-
-  (stretches, sample)
-}
-
-// The model below is slow, and calls none of the package's code.
-
-// Marks each low sample, and returns the runs of marks.
-fn model_runs(stretches: [Stretch], end: Samples) -> List<Stretch> {
-  var is_marked = List.filled(end + 1, false), runs = List<Stretch>(), run = 0
-  for Stretch { start, length } in stretches {
-    for mark in start..start + length { is_marked[mark] = true }
-  }
-
-  for mark in 0..is_marked.size {
-    if run > 0 and not is_marked[mark] { runs.push(Stretch { start: mark - run, length: run }) }
-    run = if is_marked[mark] { run + 1 } else { 0 }
-  }
-
-  runs
-}
-
-// Fills in a spike that follows a break, and starts again, until there's none left.
-fn model_joined(stretches: [Stretch], end: Samples, settings: Settings) -> List<Stretch> {
-  runs = model_runs(stretches, end)
-  for i in 1..runs.size {
-    start = runs[i - 1].start + runs[i - 1].length
-    high = Stretch { start, length: runs[i].start - start }
-    if runs[i - 1].length >= counted_frame_time(settings) and high.length <= settings.glitch_limit {
-      return model_joined(runs + [high], end, settings)
-    }
-  }
-
-  runs
-}
-
-// Returns the samples of each spike that lies between two stretches that aren't glitches.
-fn model_spikes(stretches: [Stretch], end: Samples, settings: Settings) -> List<Int> {
-  joined = model_joined(stretches, end, settings)
-  var samples = List<Int>()
-  for i in 1..joined.size {
-    from = joined[i - 1].start + joined[i - 1].length
-    if joined[i].start - from
-        <= settings.glitch_limit
-        < min(joined[i - 1].length, joined[i].length) {
-      for sample in from..joined[i].start { samples.push(sample) }
-    }
-  }
-
-  samples
-}
-
-// Gives every event as if the line stayed high after the end, and then drops the unfinished ones.
-fn model_reading(stretches: [Stretch], end: Samples, settings: Settings) -> Reading {
-  Settings { sample_rate, baud_rate, frame, glitch_limit } = settings
-  frame_time = counted_frame_time(settings)
-  joined = model_joined(stretches, end, settings)
-  kept = joined.filter(stretch => stretch.length > glitch_limit)
-  cut = joined
-    .filter(low => {
-      high = end - (low.start + low.length)
-      high == 0 or (low.length >= frame_time and high <= glitch_limit)
-    })
-    .map(low => low.start)
-
-  // If any later samples would make another spike, then going low at once and staying low would.
-  spikes = model_spikes(stretches, end, settings)
-  later = Stretch { start: end, length: glitch_limit + 1 }
-  undecided = model_spikes(stretches + [later], end + later.length, settings)
-    .filter(sample => not spikes.has(sample))
-
-  var events = List<Event>(), unfinished = copy cut, stop_samples = List<Int>()
-  for Stretch { start, length } in kept {
-    if length >= frame_time {
-      events.push(Event { start, kind: :break(length) })
-      continue
-    }
-
-    if stop_samples.last() is some(stop_sample) and start <= stop_sample { continue }
-    if 2 * length * baud_rate <= sample_rate {
-      events.push(Event { start, kind: :false_start })
-      continue
-    }
-
-    samples = List.filled_by(
-      levels_of(0, frame).size,
-      bit => start + (2 * bit + 1) * sample_rate / (2 * baud_rate),
-    )
-    levels = samples.map(sample => {
-      not (spikes.has(sample) or kept.any(low => low.start <= sample < low.start + low.length))
-    })
-
-    var value = 0
-    for bit in reverse 1..=frame.data_bits {
-      value = 2 * value + if levels[bit] { 1 } else { 0 }
-    }
-
-    kind: EventKind = if levels.last() == false {
-      :framing_error(value)
-    } else if levels != levels_of(value, frame) {
-      :parity_error(value)
-    } else {
-      :good(value)
-    }
-
-    events.push(Event { start, kind })
-    stop_sample = samples[samples.size - 1]
-    stop_samples.push(stop_sample)
-    if stop_sample >= end or cut.any(from => stop_sample >= from) or undecided.has(stop_sample) {
-      unfinished.push(start)
-    }
-  }
-
-  held_from = unfinished.min() else Int.max_value()
-  held_back = joined.filter(stretch => stretch.start >= held_from)
-  Reading {
-    frame_time,
-    events: events.filter(event => event.start < held_from),
-    held_back,
-    open_break: held_back.first_where(stretch => stretch.length >= frame_time),
-  }
 }
 
 // Returns the parts of the stretches that lie in a buffer, as a tool would record them.

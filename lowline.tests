@@ -1,8 +1,10 @@
-const eight_n_one = FrameShape { data_bits: 8, parity: :no_parity, stop_bits: :one }
-
-fn settings_of(sample_rate: Rate, baud_rate: Rate, frame: FrameShape = eight_n_one) -> Settings {
-  Settings { sample_rate, baud_rate, frame, glitch_limit: 0 }
+import ./tests/support/generators { Small, UsualDataBits }
+import ./tests/support/model { counted_frame_time }
+import ./tests/support/ports {
+  Unreadable, broken_lookup, console, eight_n_one, rack, refusing_lookup, settings_of,
+  trying_lookup,
 }
+import ./tests/support/sender { Phase, recording_of }
 
 test "rates and data bits start at 1, and samples at 0" {
   expect Rate.of(each(Int.min_value(), -1, 0)) is none
@@ -51,9 +53,6 @@ test "there's no frame time if an Int can't hold it" {
   expect settings_of(most, 9).frame_time() is none
   expect settings_of(most, most, longest).frame_time() is none
 }
-
-// Its frame time is 87 samples.
-const console = Settings { ..settings_of(1_000_000, 115_200), glitch_limit: 3 }
 
 fn stretches_of(lengths: [Samples]) -> List<Stretch> {
   lengths.map(length => Stretch { start: 0, length })
@@ -130,15 +129,6 @@ test "a refusal's message has its numbers whole, however large" (
   expect words.words().filter_map(word => word.to_int()) == [port, glitch_limit, frame_time]
 }
 
-fn rack(port: Int) -> Settings? {
-  match port {
-    1 => console
-    2 => Settings { ..settings_of(1_000_000, 9600), glitch_limit: 100 }
-    3 => Settings { ..console, glitch_limit: 87 }
-    else => none
-  }
-}
-
 test "each port is judged by its own settings" {
   stretches = stretches_of([100, 1042])
   expect classify(1, stretches, rack) == Report { frame_time: 87, verdicts: [:break, :break] }
@@ -158,20 +148,8 @@ test "a port with no settings is refused even if every other port has some" (por
   }
 }
 
-data Unreadable { port: Int }
-
-fn broken_lookup(port: Int) -> Settings? { fail Unreadable { port } }
-
 test "the lookup's own failure reaches the caller" {
   expect classify(4, [], broken_lookup) fails Unreadable { port: 4 }
-}
-
-fn refusing_lookup(port: Int) -> Settings? { fail Refused { port, reason: :unknown_port } }
-
-// A lookup that tries its settings on another port first, and so passes on that port's refusal.
-fn trying_lookup(port: Int) -> Settings? {
-  _ = classify(3, [], rack)
-  rack(port)
 }
 
 test "the caller can catch a refusal that comes from the lookup" {
@@ -211,27 +189,6 @@ test "at one sample a bit, a zero byte that touches ten samples is taken for a b
   expect verdicts_of([9, 10], settings_of(9600, 9600)) == [:framing_error, :break]
 }
 
-type Small = Int where 1 <= it <= 40
-
-// Counts out the frame one sample at a time, in ticks that divide both a sample and half a bit.
-fn counted_frame_time(settings: Settings) -> Int {
-  bit = 2 * settings.sample_rate
-  var ticks_left = bit + settings.frame.data_bits * bit, samples = 0
-  if settings.frame.parity != :no_parity { ticks_left += bit }
-  ticks_left += match settings.frame.stop_bits {
-    :one => bit
-    :one_and_a_half => bit + bit / 2
-    :two => bit + bit
-  }
-
-  while ticks_left > 0 {
-    ticks_left -= 2 * settings.baud_rate
-    samples += 1
-  }
-
-  samples
-}
-
 test "every length agrees with a frame that's counted out" (
   sample_rate: Small,
   baud_rate: Small,
@@ -262,46 +219,8 @@ test "every length agrees with a frame that's counted out" (
 // The proofs about good bytes assume how long a recorded stretch can be. The tests below don't, but
 // put bytes on a line and sample it.
 
-// Returns the line's level for each bit of a frame up to its first stop bit, with true for high.
-fn levels_of(byte: Int, frame: FrameShape) -> List<Bool> {
-  data = List.filled_by(frame.data_bits, bit => ((byte >> bit) & 1) == 1)
-  has_odd_ones = data.count(is_high => is_high) % 2 == 1
-  parity: List<Bool> = match frame.parity {
-    :no_parity => []
-    :even => [has_odd_ones]
-    :odd => [not has_odd_ones]
-    :mark => [true]
-    :space => [false]
-  }
-
-  [false] + data + parity + [true]
-}
-
-// How long after the first start bit's edge the first sample is taken, in hundredths of a sample.
-type Phase = Int where 0 <= it <= 99
-
-// Returns the low stretches of bytes whose sender runs at this percentage of the baud rate. They're
-// sent as close together as any frame allows, with one stop bit between them.
-fn recording_of(bytes: [Int], settings: Settings, percent: Int, phase: Phase) -> List<Stretch> {
-  levels = bytes.flat_map(byte => levels_of(byte, settings.frame))
-  var stretches = List<Stretch>(), sample = 0, length = 0
-  loop {
-    bit = (100 * sample + phase) * percent * settings.baud_rate / (10_000 * settings.sample_rate)
-    is_high = levels.get(bit) else true  // The line stays high after the last frame.
-    if is_high and length > 0 { stretches.push(Stretch { start: sample - length, length }) }
-    if bit >= levels.size { return stretches }
-    length = if is_high { 0 } else { length + 1 }
-    sample += 1
-  }
-}
-
 fn is_taken_for_a_break(bytes: [Int], settings: Settings, percent: Int, phase: Phase) -> Bool {
   classify(1, recording_of(bytes, settings, percent, phase), _ => settings).verdicts.has(:break)
-}
-
-test "a byte is recorded as its runs of low bits" {
-  expect recording_of([0b0001_1110], settings_of(30_000, 10_000), 100, 0)
-    == [Stretch { start: 0, length: 6 }, Stretch { start: 18, length: 9 }]
 }
 
 // README.md warns of this.
@@ -354,8 +273,6 @@ test "within a sample of the frame time, the verdict depends on where the sample
 test "a line that's held low for the whole frame time is a break, wherever the samples fall" {
   expect verdicts_of_ten_low_bits(114_942, each(0..=99)) == [:break]  // 87.0004 sample periods
 }
-
-type UsualDataBits = Int where 1 <= it <= 9
 
 // A zero byte holds the line low for longest, so these two try it beside each generated byte.
 test "above one sample a bit, bytes that are on time aren't a break, nor is a lone fast one" (
