@@ -1,14 +1,13 @@
 import ./tests/support/generators { Noise, SmallPort, Span, stretches_in }
-import ./tests/support/model { counted_frame_time, model_joined, model_reading }
+import ./tests/support/model { model_joined, model_reading }
 import ./tests/support/ports {
   Unreadable, broken_lookup, console, eight_n_one, rack, settings_of, seven_bits, ten_x,
   trying_lookup, undersampled, with_data_bits,
 }
-import ./tests/support/sender { Phase, recording_of }
-
-fn lows(pairs: [(Samples, Samples)]) -> List<Stretch> {
-  pairs.map(((start, length)) => Stretch { start, length })
+import ./tests/support/recordings {
+  buffer_of, events_of, events_of_h, hi, is_all_held_back, lows, read_in_buffers, reading_of,
 }
+import ./tests/support/sender { Phase, recording_of }
 
 test "stretches that touch are joined, and the rest are left apart" {
   expect Receiver.new(1, ten_x)
@@ -102,44 +101,6 @@ test "the stop sample is rounded down, and a low one outranks a wrong parity bit
   expect frame_of([(0, 9), (17, 44), (69, 14)], seven_bits(:odd)) == :framing_error(65)
 }
 
-fn reading_of(
-  pairs: [(Samples, Samples)],
-  end: Samples = 1000,
-  settings: Settings = ten_x,
-) -> Reading {
-  read_frames(1, lows(pairs), end, _ => settings)
-}
-
-// Returns each event's start and kind, and expects that nothing is held back.
-fn events_of(
-  pairs: [(Samples, Samples)],
-  end: Samples = 1000,
-  settings: Settings = ten_x,
-) -> List<(Samples, EventKind)> {
-  reading = reading_of(pairs, end, settings)
-  expect reading.held_back == [] and reading.open_break is none
-  reading.events.map(event => (event.start, event.kind))
-}
-
-fn is_all_held_back(
-  pairs: [(Samples, Samples)],
-  end: Samples,
-  open_break: Stretch? = none,
-) -> Bool {
-  reading_of(pairs, end)
-    == Reading { frame_time: 100, events: [], held_back: lows(pairs), open_break }
-}
-
-const hi: List<(Samples, Samples)> = [
-  (100, 40),
-  (150, 20),
-  (180, 10),
-  (200, 10),
-  (220, 20),
-  (250, 10),
-  (280, 10),
-]
-
 test "two bytes that are sent back to back are good, with or without a glitch" {
   expect events_of(each(hi, hi[..1] + [(144, 3)] + hi[1..]))
     == [(100, :good(72)), (200, :good(105))]
@@ -159,107 +120,6 @@ test "a break can begin inside a frame, and half a bit is a false start" {
 test "stretches are joined before they're judged" {
   expect events_of([(0, 3), (3, 3)]) == [(0, :good(255))]
   expect events_of([(0, 99), (99, 1)]) == [(0, :break(100))]
-}
-
-test "a 250 ms break with spikes in it is logged once" {
-  expect events_of([(0, 100_000), (100_001, 50), (100_052, 149_948)], 300_000, console)
-    == [(0, :break(250_000))]
-
-  forty_spikes: List<(Samples, Samples)> = List.filled_by(40, n => (n * 6000, 5999))
-  expect events_of(forty_spikes + [(240_000, 10_000)], 300_000, console) == [(0, :break(250_000))]
-}
-
-test "the longest spike is the glitch limit" {
-  expect events_of([(0, 100), (103, 100)]) == [(0, :break(203))]
-  expect events_of([(0, 100), (104, 100)]) == [(0, :break(100)), (104, :break(100))]
-  expect events_of([(0, 100), (101, 100)], 1000, Settings { ..ten_x, glitch_limit: 0 })
-    == [(0, :break(100)), (101, :break(100))]
-}
-
-test "a break takes in pieces of any length, and a glitch takes in none" {
-  expect events_of([(0, 100), (102, 2), (107, 20), (130, 1)]) == [(0, :break(131))]
-  expect events_of([(0, 100), (103, 1), (107, 9)]) == [(0, :break(116))]
-  expect events_of([(0, 100), (103, 0), (106, 10)]) == [(0, :break(100)), (106, :good(255))]
-  expect events_of([(0, 100), (104, 2), (107, 20)]) == [(0, :break(100)), (107, :good(254))]
-}
-
-test "stretches shorter than a frame don't add up to a break, or join one that follows" {
-  expect events_of([(0, 99), (100, 99)]) == [(0, :framing_error(0)), (100, :framing_error(0))]
-  expect events_of([(0, 50), (51, 200), (252, 30)]) == [(0, :framing_error(0)), (51, :break(231))]
-}
-
-test "stretches that touch can make a break that takes in the next" {
-  expect events_of([(0, 60), (60, 40), (101, 9)]) == [(0, :break(110))]
-}
-
-test "a byte after a noisy break is good" {
-  expect events_of([(0, 100), (102, 50), (162, 40), (212, 20), (242, 10)])
-    == [(0, :break(152)), (162, :good(72))]
-}
-
-test "a refusal counts a noisy break's pieces, and classify judges each alone" {
-  expect reading_of([(0, 100), (101, 10), (110, 5)]) fails Refused {
-    port: 1,
-    reason: :misplaced_stretch(2),
-  }
-
-  expect classify(1, lows([(0, 100), (103, 100), (205, 20)]), _ => ten_x).verdicts
-    == [:break, :break, :framing_error]
-}
-
-// Returns the events of an "H" at 100, whose first four low bits were recorded as these stretches.
-fn events_of_h(
-  pieces: [(Samples, Samples)],
-  settings: Settings = ten_x,
-) -> List<(Samples, EventKind)> {
-  events_of(pieces + [(150, 20), (180, 10)], 1000, settings)
-}
-
-test "a data bit that's read in a spike is low" {
-  expect events_of_h([(100, 15), (116, 24)]) == [(100, :good(72))]
-  expect events_of_h([(100, 14), (117, 23)]) == [(100, :good(72))]
-  expect events_of_h([(100, 35), (136, 4)]) == [(100, :good(72))]
-}
-
-test "a data bit is high in high line that outlasts a spike, or in a spike next to a glitch" {
-  expect events_of_h([(100, 15), (116, 24)], Settings { ..ten_x, glitch_limit: 0 })
-    == [(100, :good(73))]
-  expect events_of_h([(100, 14), (118, 22)]) == [(100, :good(73))]
-  expect events_of_h([(100, 35), (137, 3)]) == [(100, :good(76))]
-  expect events_of_h([(100, 10), (112, 3), (116, 24)]) == [(100, :good(73))]
-  expect events_of_h([(100, 14), (115, 1), (117, 23)]) == [(100, :good(73))]
-}
-
-test "a parity bit that's read in a spike is low" {
-  two_ones: List<(Samples, Samples)> = [(0, 9), (17, 44), (69, 4), (74, 4)]
-  expect events_of(two_ones, 1000, seven_bits(:even)) == [(0, :good(65))]
-  expect events_of(two_ones, 1000, seven_bits(:odd)) == [(0, :parity_error(65))]
-}
-
-test "a spike is no stop bit" {
-  expect events_of([(0, 95), (96, 250_000)], 300_000)
-    == [(0, :framing_error(0)), (96, :break(250_000))]
-  expect events_of([(0, 95), (96, 95), (192, 95)])
-    == [(0, :framing_error(0)), (96, :framing_error(0)), (192, :good(0))]
-  expect events_of([(0, 95), (98, 95)]) == [(0, :framing_error(0)), (98, :good(0))]
-  expect events_of([(0, 95), (99, 95)]) == [(0, :good(0)), (99, :good(0))]
-}
-
-test "of ten stretches that are one sample apart, only the last is a good zero" {
-  expect events_of(List.filled_by(10, n => (96 * n, 95))).map(((_, kind)) => kind)
-    == List.filled(9, EventKind.framing_error(0)) + [:good(0)]
-}
-
-test "a frame waits while its stop bit could still turn out to be a spike" {
-  expect is_all_held_back([(0, 95)], 98)
-  expect events_of([(0, 95)], 99) == [(0, :good(0))]
-  expect is_all_held_back([(0, 95), (96, 3)], 99)
-  expect events_of([(0, 95), (96, 3)], 100) == [(0, :good(0))]
-  expect reading_of([(0, 95), (96, 4)], 100) == Reading {
-    frame_time: 100,
-    events: [Event { start: 0, kind: :framing_error(0) }],
-    held_back: lows([(96, 4)]),
-  }
 }
 
 test "a stretch belongs to a frame up to its stop sample, and only the first stop bit is read" {
@@ -427,20 +287,6 @@ test "the caller of read_frames can catch any failure of the lookup" {
   expect refused_ports == [3]
 }
 
-// Returns the parts of the stretches that lie in a buffer, as a tool would record them.
-fn buffer_of(stretches: [Stretch], from: Samples, end: Samples) -> List<Stretch> {
-  var buffer = List<Stretch>()
-  for stretch in stretches {
-    start = max(stretch.start, from)
-    length = min(stretch.start + stretch.length, end) - start
-    if length > 0 or (stretch.length == 0 and length == 0) {
-      buffer.push(Stretch { start, length })
-    }
-  }
-
-  buffer
-}
-
 test "noise is read as the model reads it, wherever the recording ends" (
   port: SmallPort,
   noise: Noise,
@@ -470,18 +316,6 @@ test "the break events are the joined stretches, not held back, that classify ca
     == breaks.map(low => Event { start: low.start, kind: :break(low.length) })
 }
 
-// Reads a recording in buffers with these ends, and returns all of their events as one reading.
-fn read_in_buffers(stretches: [Stretch], ends: [Int], settings: Settings) -> Reading {
-  var total = read_frames(1, [], 0, _ => settings), from: Samples = 0
-  for end in ends {
-    reading = read_frames(1, total.held_back + buffer_of(stretches, from, end), end, _ => settings)
-    total = Reading { ..reading, events: total.events + reading.events }
-    from = end
-  }
-
-  total
-}
-
 test "noise that's read in buffers of any size gives what it does whole" (
   port: SmallPort,
   noise: Noise,
@@ -495,31 +329,6 @@ test "noise that's read in buffers of any size gives what it does whole" (
   cuts = List.filled_by(sizes.size, n => sizes[..=n].sum(size => size.samples()))
   expect read_in_buffers(stretches, cuts.filter(cut => cut <= end) + [end], settings) == whole
   expect read_in_buffers(stretches, List.filled_by(end + 1, cut => cut), settings) == whole
-}
-
-test "a break with any spikes in it is logged once, whole or in buffers" (
-  port: SmallPort,
-  pieces: Noise,
-  size: Span,
-) {
-  settings = port.settings()
-  var last_end = counted_frame_time(settings)
-  var stretches = lows([(0, last_end)]), spike = 0
-  for (high, low) in pieces {
-    // A spike goes on past a piece of length 0.
-    spike += high.samples() % (settings.glitch_limit - spike + 1)
-    stretches.push(Stretch { start: last_end + spike, length: low.samples() })
-    if low.samples() == 0 { continue }
-    last_end += spike + low.samples()
-    spike = 0
-  }
-
-  end = last_end + settings.glitch_limit + 1
-  step = each(end, 1, size.samples() + 1)
-  ends = List.filled_by(end.ceil_div(step), n => min((n + 1) * step, end))
-  reading = read_in_buffers(stretches, ends, settings)
-  expect reading.events == [Event { start: 0, kind: :break(last_end) }]
-  expect reading.held_back == []
 }
 
 // Expects that frames which are sent back to back are all good, and have these values.
@@ -552,52 +361,6 @@ test "the longest frames come back as sent at the fewest samples a bit, wherever
       expect_read_as_sent([0, 0, 341, 170, 511], settings, percent, phase)
     }
   }
-}
-
-// Returns the stretches with this spike cut out of one, unless it would leave a glitch, or cut a
-// frame's first stretch down to a false start.
-fn with_spike(
-  stretches: [Stretch],
-  spike: Stretch,
-  frames: [Event],
-  settings: Settings,
-) -> List<Stretch> {
-  stretches.flat_map(low => {
-    before = spike.start - low.start
-    after = low.length - before - spike.length
-    is_early = frames.any(frame => frame.start == low.start)
-      and 2 * before * settings.baud_rate <= settings.sample_rate
-    if is_early or min(before, after) <= settings.glitch_limit { return [low] }
-    lows([(low.start, before), (spike.start + spike.length, after)])
-  })
-}
-
-test "spikes in a frame's low bits never change it, one at a time or all together" (
-  port: SmallPort,
-  first: u16,
-  second: u16,
-  phase: Phase,
-  width: u8,
-) {
-  settings = port.settings()
-  values = [Int(first), 0, Int(second)].map(value => value % (1 << port.data_bits))
-  clean = recording_of(values, settings, each(98, 102), phase)
-  sent = read_frames(1, clean, 1000, _ => settings)
-  expect sent.events.map(event => event.kind) == values.map(value => EventKind.good(value))
-
-  var noisy = copy clean
-  for start in 0..4 * sent.frame_time {
-    spike = Stretch {
-      start,
-      length: settings.glitch_limit - Int(width) % max(settings.glitch_limit, 1),
-    }
-
-    expect read_frames(1, with_spike(clean, spike, sent.events, settings), 1000, _ => settings)
-      == sent
-    noisy = with_spike(noisy, spike, sent.events, settings)
-  }
-
-  expect read_frames(1, noisy, 1000, _ => settings) == sent
 }
 
 // README.md warns of this.

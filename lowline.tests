@@ -4,6 +4,7 @@ import ./tests/support/ports {
   Unreadable, broken_lookup, console, eight_n_one, rack, refusing_lookup, settings_of,
   trying_lookup,
 }
+import ./tests/support/recordings { stretches_of }
 import ./tests/support/sender { Phase, recording_of }
 
 test "rates and data bits start at 1, and samples at 0" {
@@ -52,10 +53,6 @@ test "there's no frame time if an Int can't hold it" {
   longest = FrameShape { data_bits: most, parity: :even, stop_bits: :two }
   expect settings_of(most, 9).frame_time() is none
   expect settings_of(most, most, longest).frame_time() is none
-}
-
-fn stretches_of(lengths: [Samples]) -> List<Stretch> {
-  lengths.map(length => Stretch { start: 0, length })
 }
 
 fn verdicts_of(lengths: [Samples], settings: Settings) -> List<Verdict> {
