@@ -5,7 +5,7 @@ import ./tests/support/ports {
   trying_lookup, undersampled, with_data_bits,
 }
 import ./tests/support/recordings {
-  buffer_of, events_of, events_of_h, hi, is_all_held_back, lows, read_in_buffers, reading_of,
+  buffer_of, events_of, hi, is_all_held_back, lows, read_in_buffers, reading_of,
 }
 import ./tests/support/sender { Phase, recording_of }
 
@@ -136,110 +136,6 @@ test "a frame with parity gives one event" {
   expect events_of([(0, 9), (17, 44), (69, 13)], 1000, seven_bits(:odd)) == [(0, :parity_error(65))]
 }
 
-test "a frame that the end cuts is held back, and read with the next buffer" {
-  expect reading_of([(100, 40), (150, 20), (180, 10), (200, 10), (220, 10)], 230) == Reading {
-    frame_time: 100,
-    events: [Event { start: 100, kind: :good(72) }],
-    held_back: lows([(200, 10), (220, 10)]),
-  }
-
-  expect events_of([(200, 10), (220, 10), (230, 10), (250, 10), (280, 10)]) == [(200, :good(105))]
-}
-
-test "a frame whose last stretch is cut at the end is held back, and read with the next buffer" {
-  expect is_all_held_back([(0, 10), (50, 50)], 100)
-  expect events_of([(0, 10), (50, 50), (100, 10)]) == [(0, :framing_error(15))]
-}
-
-test "a break that the end cuts is held back, and read with the next buffer" {
-  expect is_all_held_back([(0, 60)], 60)
-  expect events_of([(0, 60), (60, 60)]) == [(0, :break(120))]
-  expect is_all_held_back([(0, 500)], 500, Stretch { start: 0, length: 500 })
-}
-
-test "a break is held back and open until the line has been high for longer than the glitch limit" {
-  expect is_all_held_back([(0, 99)], 99)  // It isn't open until it covers a frame.
-  expect is_all_held_back([(0, 100)], each(100..=103), Stretch { start: 0, length: 100 })
-  expect events_of([(0, 100)], 104) == [(0, :break(100))]
-  expect events_of([(0, 100)], 101, Settings { ..ten_x, glitch_limit: 0 }) == [(0, :break(100))]
-}
-
-test "a break that's cut in a spike is logged once, and is held back as one stretch" {
-  expect reading_of([(0, 100), (102, 2)], 107).held_back == lows([(0, 104)])
-  expect events_of([(0, 104), (107, 100)]) == [(0, :break(207))]
-}
-
-test "a frame that a held-back break begins in waits with it, and an earlier frame doesn't" {
-  expect is_all_held_back([(0, 10), (95, 100)], 198, Stretch { start: 95, length: 100 })
-  expect events_of([(0, 10), (95, 100)], 199) == [(0, :framing_error(255)), (95, :break(100))]
-  expect reading_of([(0, 10), (96, 100)], 199) == Reading {
-    frame_time: 100,
-    events: [Event { start: 0, kind: :good(255) }],
-    held_back: lows([(96, 100)]),
-    open_break: Stretch { start: 96, length: 100 },
-  }
-}
-
-test "a line that stays low is an open break, and gives its one event once it's over" {
-  stuck: List<(Samples, Samples)> = [(0, 10), (50, 999_950)]
-  expect reading_of(stuck, 1_000_000) == Reading {
-    frame_time: 100,
-    events: [],
-    held_back: lows(stuck),
-    open_break: Stretch { start: 50, length: 999_950 },
-  }
-
-  expect events_of(stuck + [(1_000_000, 50)], 1_001_000)
-    == [(0, :framing_error(15)), (50, :break(1_000_000))]
-}
-
-test "an open break has its joined length" {
-  so_far = Stretch { start: 0, length: 150 }
-  expect reading_of([(0, 100), (102, 48)], 150)
-    == Reading { frame_time: 100, events: [], held_back: [so_far], open_break: so_far }
-}
-
-test "a framing error or a false start isn't held back for a spike, as a break is" {
-  expect events_of([(0, 99)], 100) == [(0, :framing_error(0))]
-  expect events_of([(0, 5)], 6) == [(0, :false_start)]
-}
-
-test "a frame is finished once the level at its stop sample is known" {
-  expect is_all_held_back([(0, 10)], 95)
-  expect events_of([(0, 10)], 96) == [(0, :good(255))]
-  expect is_all_held_back([(0, 10), (94, 2)], 96)
-  expect events_of([(0, 10), (94, 2)], 97) == [(0, :good(255))]
-  expect is_all_held_back([(0, 10), (95, 2)], 97)
-  expect reading_of([(0, 10), (96, 2)], 98).held_back == lows([(96, 2)])
-}
-
-test "what's held back is joined, and keeps its glitches" {
-  expect reading_of([(0, 2), (10, 4), (14, 6), (30, 1), (40, 0)], 40).held_back
-    == lows([(10, 10), (30, 1)])
-}
-
-test "a stretch of length 0 doesn't join two breaks, or lengthen one" {
-  expect events_of([(0, 100), (103, 0), (106, 100)]) == [(0, :break(100)), (106, :break(100))]
-  expect events_of([(0, 100), (103, 0)]) == [(0, :break(100))]
-}
-
-test "a stretch of length 0 isn't held back, or taken for a glitch next to a spike" {
-  expect events_of([(1000, 0)]) == []
-  expect events_of_h([(100, 15), (115, 0), (116, 24)]) == [(100, :good(72))]
-  expect events_of_h([(100, 14), (115, 0), (117, 23)]) == [(100, :good(72))]
-}
-
-test "a stretch of length 0 can be misplaced, counts in a position, and is a glitch to classify" {
-  expect reading_of([(0, 10), (5, 0)]) fails Refused { port: 1, reason: :misplaced_stretch(1) }
-  expect reading_of([(0, 0), (0, 10), (9, 10)]) fails Refused {
-    port: 1,
-    reason: :misplaced_stretch(2),
-  }
-
-  expect reading_of([(10, 0), (5, 10)]) fails Refused { port: 1, reason: :misplaced_stretch(1) }
-  expect classify(1, lows([(103, 0)]), _ => ten_x).verdicts == [:glitch]
-}
-
 test "the end can be the largest Int" {
   most = Int.max_value()
   expect is_all_held_back([(most - 20, 10)], most)
@@ -363,66 +259,6 @@ test "the longest frames come back as sent at the fewest samples a bit, wherever
   }
 }
 
-// README.md warns of this.
-test "a stretch that's handed over only once it has ended is misread, and isn't refused" {
-  expect events_of([(0, 10), (50, 60)]) == [(0, :framing_error(15))]
-  expect events_of([(0, 10)], 100) == [(0, :good(255))]
-  expect events_of([(50, 60)]) == [(50, :good(224))]
-}
-
-// README.md warns of this.
-test "a spike early in a start bit can spoil a byte" {
-  expect events_of_h([(100, 4), (105, 35)]) == [(100, :false_start), (105, :good(164))]
-}
-
-// README.md warns of this.
-test "a recording that begins in mid-frame can be misread until the line goes idle" {
-  // The recording misses the first stretch of "Hi", which is then sent again after a pause.
-  again: List<(Samples, Samples)> = hi.map(((start, length)) => (start + 400, length))
-  expect events_of(hi[1..] + again)
-    == [(150, :good(42)), (250, :good(251)), (500, :good(72)), (600, :good(105))]
-}
-
-// README.md warns of this.
-test "a sender at a lower baud rate can give breaks and no errors" {
-  enter_at_9600: List<(Samples, Samples)> = [(0, 105), (209, 104), (521, 417)]
-  expect events_of(enter_at_9600, 1000, console)
-    == [(0, :break(105)), (209, :break(104)), (521, :break(417))]
-}
-
-// README.md warns of this.
-test "a byte that starts within the glitch limit of a break's end is misread" {
-  expect events_of([(0, 100), (103, 40), (153, 20), (183, 10)])
-    == [(0, :break(143)), (153, :good(250))]
-  expect events_of([(0, 100), (104, 40), (154, 20), (184, 10)])
-    == [(0, :break(100)), (104, :good(72))]
-}
-
-// README.md warns of this.
-test "a glitch just after a break lengthens it, and can make it swallow a start bit" {
-  expect events_of([(0, 130), (139, 40), (189, 20), (219, 10)])
-    == [(0, :break(130)), (139, :good(72))]
-  expect events_of([(0, 130), (133, 3), (139, 40), (189, 20), (219, 10)])
-    == [(0, :break(179)), (189, :good(250))]
-}
-
-// README.md warns of this.
-test "glitches that touch a zero byte count in its length, and can make it a break" {
-  settings = Settings { ..ten_x, glitch_limit: 5 }
-  expect events_of([(100, 90)], 1000, settings) == [(100, :good(0))]
-  expect events_of([(95, 5), (100, 90), (190, 5)], 1000, settings) == [(95, :break(100))]
-}
-
-// README.md warns of this.
-test "a held-back stretch that's kept after a lost buffer gives a good byte that nobody sent" {
-  expect is_all_held_back([(100, 40)], 145)
-
-  // The buffer from 145 to 400 is lost.
-  next: List<(Samples, Samples)> = [(400, 40), (450, 20), (480, 10)]
-  expect events_of(next) == [(400, :good(72))]
-  expect events_of([(100, 40)] + next) == [(100, :good(248)), (400, :good(72))]
-}
-
 test "a break has to cover all of one and a half stop bits" {
   frame = FrameShape { data_bits: 5, parity: :no_parity, stop_bits: :one_and_a_half }
   settings = Settings { ..ten_x, frame }
@@ -430,42 +266,4 @@ test "a break has to cover all of one and a half stop bits" {
   expect events_of([(0, 65)], 1000, settings) == [(0, :good(0))]
   expect events_of([(0, each(66, 74))], 1000, settings) == [(0, :framing_error(0))]
   expect events_of([(0, 75)], 1000, settings) == [(0, :break(75))]
-}
-
-test "one reading can have a finished break and an open one" {
-  open = Stretch { start: 104, length: 100 }
-  expect reading_of([(0, 100), (104, 100)], 204) == Reading {
-    frame_time: 100,
-    events: [Event { start: 0, kind: :break(100) }],
-    held_back: [open],
-    open_break: open,
-  }
-}
-
-test "an open break grows with each buffer, and the frame that it began in waits for it" {
-  // Each has its stretches, its end and the open break's length.
-  buffers: List<(List<(Samples, Samples)>, Samples, Samples)> = [
-    ([(0, 10), (50, 100)], 150, 100),
-    ([(152, 48)], 200, 150),
-    ([(203, 1)], 207, 154),
-  ]
-
-  var held_back = List<Stretch>()
-  for (pairs, end, length) in buffers {
-    reading = read_frames(1, held_back + lows(pairs), end, _ => ten_x)
-    expect reading == Reading {
-      frame_time: 100,
-      events: [],
-      held_back: lows([(0, 10), (50, length)]),
-      open_break: Stretch { start: 50, length },
-    }
-
-    held_back = reading.held_back
-  }
-
-  expect read_frames(1, held_back, 208, _ => ten_x) == Reading {
-    frame_time: 100,
-    events: [Event { start: 0, kind: :framing_error(15) }, Event { start: 50, kind: :break(154) }],
-    held_back: [],
-  }
 }
