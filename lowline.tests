@@ -116,6 +116,15 @@ test "a refusal names the port and says what's wrong" {
     == "port 4 has a frame time of more samples than an Int can hold"
 }
 
+test "each refusal that only read_frames gives names the port and says what's wrong" {
+  expect message_of(:too_many_data_bits) == "port 4 has more than 9 data bits"
+  expect message_of(:too_few_samples_a_bit) == "port 4 has fewer than 4 samples a bit"
+  expect message_of(:glitch_limit_over_half_a_bit)
+    == "port 4 has a glitch limit of more than half a bit"
+  expect message_of(:misplaced_stretch(300))
+    == "port 4 has a stretch at position 300 that starts before the previous one ends or runs past the end"
+}
+
 test "a refusal's message has its numbers whole, however large" (
   port: Int,
   glitch_limit: Samples,
@@ -154,6 +163,14 @@ test "the caller can catch a refusal that comes from the lookup" {
   _ = classify(1, [], refusing_lookup) catch refusal { refused_ports.push(refusal.port) }
   _ = classify(1, [], trying_lookup) catch refusal { refused_ports.push(refusal.port) }
   expect refused_ports == [1, 3]
+}
+
+test "the caller of read_frames can catch any failure of the lookup" {
+  expect read_frames(4, [], 0, broken_lookup) fails Unreadable { port: 4 }
+
+  var refused_ports = List<Int>()
+  _ = read_frames(1, [], 0, trying_lookup) catch refusal { refused_ports.push(refusal.port) }
+  expect refused_ports == [3]
 }
 
 test "a lookup that classifies another port doesn't change this port's answer" {
