@@ -23,5 +23,5 @@ prints() {
   stet release || fail "a program that uses the package can't be released"
 }
 
-prints 1 87 glitch framing_error break
-prints 2 'good(72) at 100' 'good(105) at 200' 'low for 400 since 600'
+prints 1 'good(72) at 100' 'good(105) at 200' 'low for 400 since 600'
+prints 2 87 glitch framing_error break
