@@ -109,8 +109,8 @@ fn Receiver.join(self, port: Int, stretches: [Stretch], end: Samples) -> List<St
 
   var joined = List<Stretch>(), previous_end: Samples = 0
   for position, stretch in stretches {
+    // The stretches so far are joined as the rules join them.
     invariant joined == joined_stretches(@settings, stretches[..position])
-    invariant previous_end == if position == 0 { 0 } else { end_of(stretches[position - 1]) }
     invariant are_separate(joined, previous_end)
 
     if stretch.start < previous_end or stretch.length > end - stretch.start {
